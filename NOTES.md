@@ -15,3 +15,6 @@
 6. No total is ever wrong because it's large. One that doesn't fit is refused, and a refused change leaves its route as it was.
 
 ## Other rules
+
+- A run starts on arrival at its first stop. To count the way there, begin with a stop for the depot.
+- Times may be negative. Durations and travel times may be 0, but not negative.

@@ -1,0 +1,81 @@
+// The summary of a sequence of stops, and the join of two such summaries. This is the time window
+// concatenation of Vidal, Crainic, Gendreau and Prins (2013), who call lateness "time warp".
+
+import ./stop { Span, Stop }
+
+// Summarizes one or more stops that are visited in order. A run starts on arrival at its first
+// stop, and ends when its last stop is done.
+pub type Run {
+  // The shortest that the run can take, counting visits, travel and waiting.
+  pub readonly duration: Span,
+
+  // The part of the duration that's spent waiting for windows to open, whenever the run starts.
+  pub readonly waiting: Span,
+
+  // The time that would have to be won back to meet every window, whenever the run starts.
+  pub readonly lateness: Span,
+
+  // The recommended range of starts, including both ends. An earlier start adds waiting, and a
+  // later one adds lateness.
+  pub readonly earliest_start: Int,
+  pub readonly latest_start: Int,
+} where waiting <= duration and earliest_start <= latest_start
+
+// A total or a time is too large for an Int.
+pub data Overflow {}
+
+Overflow is Shown {
+  fn text(self) -> Text { "a run's times are too large for a 64-bit integer" }
+}
+
+// The run that has just this stop.
+pub fn Run.new(stop: Stop) -> Run {
+  Run {
+    duration: stop.duration,
+    waiting: 0,
+    lateness: 0,
+    earliest_start: stop.opens,
+    latest_start: stop.closes,
+  }
+}
+
+// Whether some start meets every window.
+pub fn Run.is_feasible(self) -> Bool { @lateness == 0 }
+
+// Summarizes this run, then `travel`, then `next`, in constant time. It fails only if the joined
+// duration or lateness doesn't fit in an Int.
+pub fn Run.join(self, travel: Span, next: Run) -> Run fails Overflow {
+  // After a recommended start, the clock moves on by `lead` before the next run is reached.
+  elapsed = add(@duration, travel)
+  lead = elapsed - @lateness
+
+  // If that can't land in the next run's recommended range, the gap is waited out or won back.
+  added_waiting = overshoot(next.earliest_start, -lead, @latest_start)
+  added_lateness = overshoot(@earliest_start, lead, next.latest_start)
+
+  Run {
+    duration: add(add(elapsed, added_waiting), next.duration),
+    waiting: @waiting + added_waiting + next.waiting,
+    lateness: add(add(@lateness, added_lateness), next.lateness),
+    earliest_start: @nearest_start(next.earliest_start, lead),
+    latest_start: @nearest_start(next.latest_start, lead),
+  }
+}
+
+// The recommended start that comes closest to being `lead` ahead of `arrival`.
+fn Run.nearest_start(self, arrival: Int, lead: Int) -> Int {
+  // Saturating loses nothing, since a difference beyond Int's range is beyond this range too.
+  arrival.saturating_sub(lead).clamp(@earliest_start, @latest_start)
+}
+
+// How far `time + shift` is past `limit`, or 0 if it isn't.
+fn overshoot(time: Int, shift: Int, limit: Int) -> Span fails Overflow {
+  // Only times at the ends of Int's range need an i128, which would make every join twice as slow.
+  if time.checked_add(shift) is some(shifted) {
+    return max(shifted, limit).checked_sub(limit) else fail Overflow {}
+  }
+
+  Int.of(max(i128(time) + shift - limit, 0)) else fail Overflow {}
+}
+
+fn add(a: Span, b: Span) -> Span fails Overflow { a.checked_add(b) else fail Overflow {} }
