@@ -14,4 +14,5 @@ pub type Stop = stop.Stop
 pub type InvalidStop = stop.InvalidStop
 
 pub type Run = run.Run
+pub type Outcome = run.Outcome
 pub type Overflow = run.Overflow

@@ -21,6 +21,16 @@ pub type Run {
   pub readonly latest_start: Int,
 } where waiting <= duration and earliest_start <= latest_start
 
+// What comes of starting a run at a chosen time.
+pub data Outcome {
+  duration: Span,
+  waiting: Span,
+  lateness: Span,
+
+  // When the last stop is done. This is the start plus the duration, less the lateness.
+  finish: Int,
+}
+
 // A total or a time is too large for an Int.
 pub data Overflow {}
 
@@ -39,8 +49,32 @@ pub fn Run.new(stop: Stop) -> Run {
   }
 }
 
+// Summarizes `stops` in order, where `legs[i]` is the travel time from stop i to the next.
+pub fn Run.of_stops(stops: [Stop], legs: [Span]) -> Run fails Overflow {
+  require stops.size == legs.size + 1
+
+  var run = Run(stops[0])
+  for i, leg in legs { run = run.join(leg, Run(stops[i + 1])) }
+  run
+}
+
 // Whether some start meets every window.
 pub fn Run.is_feasible(self) -> Bool { @lateness == 0 }
+
+// What comes of any start, recommended or not, in constant time. It fails only if part of the
+// outcome doesn't fit in an Int.
+pub fn Run.starting_at(self, start: Int) -> Outcome fails Overflow {
+  added_waiting = overshoot(@earliest_start, 0, start)
+  added_lateness = overshoot(start, 0, @latest_start)
+  in_range = start.clamp(@earliest_start, @latest_start)
+
+  Outcome {
+    duration: add(@duration, added_waiting),
+    waiting: @waiting + added_waiting,
+    lateness: add(@lateness, added_lateness),
+    finish: in_range.checked_add(@duration - @lateness) else fail Overflow {},
+  }
+}
 
 // Summarizes this run, then `travel`, then `next`, in constant time. It fails only if the joined
 // duration or lateness doesn't fit in an Int.

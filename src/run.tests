@@ -47,3 +47,18 @@ test "a total may be the largest Int, and no more" {
   expect Run(Stop(0, opens: -1)).join(0, first).lateness == largest
   expect Run(Stop(0, opens: 0)).join(0, first) fails Overflow {}
 }
+
+test "an early start adds waiting, and a late one adds lateness" {
+  run = Run.of_stops([Stop(10, 0, 100), Stop(20, 50, 80)], [5])
+  expect run.starting_at(30) == Outcome { duration: 40, waiting: 5, lateness: 0, finish: 70 }
+  expect run.starting_at(50) == Outcome { duration: 35, waiting: 0, lateness: 0, finish: 85 }
+  expect run.starting_at(72) == Outcome { duration: 35, waiting: 0, lateness: 7, finish: 100 }
+}
+
+test "an outcome that doesn't fit is refused" {
+  expect Run(Stop(1)).starting_at(largest - 1).finish == largest
+  expect Run(Stop(1)).starting_at(largest) fails Overflow {}
+  expect Run(Stop(0, opens: 0)).starting_at(smallest) fails Overflow {}
+  expect Run(Stop(0, closes: 0)).starting_at(smallest).waiting == 0
+  expect Run(Stop(0, closes: -1)).starting_at(largest) fails Overflow {}
+}
