@@ -1,6 +1,8 @@
 // The summary of a sequence of stops, and the join of two such summaries. This is the time window
 // concatenation of Vidal, Crainic, Gendreau and Prins (2013), who call lateness "time warp".
 
+import ./exact { Summary, summary_of, summary_of_stop, summary_splits }
+import ./replay { Trip }
 import ./stop { Span, Stop }
 
 // Summarizes one or more stops that are visited in order. A run starts on arrival at its first
@@ -40,6 +42,8 @@ Overflow is Shown {
 
 // The run that has just this stop.
 pub fn Run.new(stop: Stop) -> Run {
+  claim result.exact() == summary_of_stop(stop)
+
   Run {
     duration: stop.duration,
     waiting: 0,
@@ -52,9 +56,17 @@ pub fn Run.new(stop: Stop) -> Run {
 // Summarizes `stops` in order, where `legs[i]` is the travel time from stop i to the next.
 pub fn Run.of_stops(stops: [Stop], legs: [Span]) -> Run fails Overflow {
   require stops.size == legs.size + 1
+  claim fails == not summary_of(stops, legs).fits()
+  claim if succeeds { result.summarizes(stops, legs) }
 
   var run = Run(stops[0])
-  for i, leg in legs { run = run.join(leg, Run(stops[i + 1])) }
+  for i, leg in legs {
+    invariant run.summarizes(stops[..i + 1], legs[..i])
+
+    proof if i + 1 < legs.size { summary_splits(stops, legs, i + 1) }
+    run = run.join(leg, Run(stops[i + 1]))
+  }
+
   run
 }
 
@@ -64,6 +76,11 @@ pub fn Run.is_feasible(self) -> Bool { @lateness == 0 }
 // What comes of any start, recommended or not, in constant time. It fails only if part of the
 // outcome doesn't fit in an Int.
 pub fn Run.starting_at(self, start: Int) -> Outcome fails Overflow {
+  spec trip = @exact().predict(start)
+
+  claim fails == not trip.fits()
+  claim if succeeds { result.exact() == trip }
+
   added_waiting = overshoot(@earliest_start, 0, start)
   added_lateness = overshoot(start, 0, @latest_start)
   in_range = start.clamp(@earliest_start, @latest_start)
@@ -79,6 +96,12 @@ pub fn Run.starting_at(self, start: Int) -> Outcome fails Overflow {
 // Summarizes this run, then `travel`, then `next`, in constant time. It fails only if the joined
 // duration or lateness doesn't fit in an Int.
 pub fn Run.join(self, travel: Span, next: Run) -> Run fails Overflow {
+  spec joined = @exact().then(travel, next.exact())
+
+  claim fails == not joined.fits()
+  claim if succeeds { result.exact() == joined }
+  claim never allocates
+
   // After a recommended start, the clock moves on by `lead` before the next run is reached.
   elapsed = add(@duration, travel)
   lead = elapsed - @lateness
@@ -113,3 +136,23 @@ fn overshoot(time: Int, shift: Int, limit: Int) -> Span fails Overflow {
 }
 
 fn add(a: Span, b: Span) -> Span fails Overflow { a.checked_add(b) else fail Overflow {} }
+
+// The claims are written in terms of these definitions, which are never compiled.
+
+pub spec fn Run.summarizes(self, stops: [Stop], legs: [Span]) -> Bool {
+  stops.size == legs.size + 1 and @exact() == summary_of(stops, legs)
+}
+
+internal spec fn Run.exact(self) -> Summary {
+  Summary {
+    duration: @duration,
+    waiting: @waiting,
+    lateness: @lateness,
+    earliest: @earliest_start,
+    latest: @latest_start,
+  }
+}
+
+internal spec fn Outcome.exact(self) -> Trip {
+  Trip { duration: @duration, waiting: @waiting, lateness: @lateness, finish: @finish }
+}

@@ -1,0 +1,89 @@
+// Summaries in unlimited numbers, which link the code to the replay. The code claims to compute
+// these, and the lemmas here show that they predict the replay. None of this is compiled.
+
+import ./replay { Trip, replay }
+import ./stop { Span, Stop }
+
+pub spec data Summary { duration: Int, waiting: Int, lateness: Int, earliest: Int, latest: Int }
+
+// Whether a Run can hold it.
+pub spec fn Summary.fits(self) -> Bool {
+  @duration <= Int.max_value() and @lateness <= Int.max_value()
+}
+
+pub spec fn Summary.predict(self, start: Int) -> Trip {
+  early_by = max(@earliest - start, 0)
+  late_by = max(start - @latest, 0)
+  Trip {
+    duration: @duration + early_by,
+    waiting: @waiting + early_by,
+    lateness: @lateness + late_by,
+    finish: start + early_by - late_by + @duration - @lateness,
+  }
+}
+
+pub spec fn Summary.then(self, travel: Int, next: Summary) -> Summary {
+  lead = @duration - @lateness + travel
+  waiting = max(next.earliest - lead - @latest, 0)
+  lateness = max(@earliest + lead - next.latest, 0)
+  Summary {
+    duration: @duration + travel + waiting + next.duration,
+    waiting: @waiting + waiting + next.waiting,
+    lateness: @lateness + lateness + next.lateness,
+    earliest: max(next.earliest - lead, @earliest) - waiting,
+    latest: min(next.latest - lead, @latest) + lateness,
+  }
+}
+
+pub spec fn summary_of_stop(stop: Stop) -> Summary {
+  Summary {
+    duration: stop.duration,
+    waiting: 0,
+    lateness: 0,
+    earliest: stop.opens,
+    latest: stop.closes,
+  }
+}
+
+pub spec fn summary_of(stops: [Stop], legs: [Span]) -> Summary {
+  require stops.size == legs.size + 1
+  claim result.earliest <= result.latest, result.duration >= 0, result.lateness >= 0
+
+  last = legs.size
+  if last == 0 { return summary_of_stop(stops[0]) }
+  summary_of(stops[..last], legs[..last - 1]).then(legs[last - 1], summary_of_stop(stops[last]))
+}
+
+pub proof fn summary_predicts_replay(stops: [Stop], legs: [Span], start: Int) {
+  require stops.size == legs.size + 1
+  claim summary_of(stops, legs).predict(start) == replay(stops, legs, start)
+
+  last = legs.size
+  if last > 0 {
+    summary_predicts_replay(stops[..last], legs[..last - 1], start)
+  }
+}
+
+// The summary of a sequence is the join of its two parts, wherever it's cut.
+pub proof fn summary_splits(stops: [Stop], legs: [Span], cut: Int) {
+  require stops.size == legs.size + 1, 0 <= cut < legs.size
+  claim summary_of(stops, legs) == summary_of(stops[..cut + 1], legs[..cut])
+    .then(legs[cut], summary_of(stops[cut + 1..], legs[cut + 1..]))
+
+  last = legs.size
+  if cut < last - 1 {
+    summary_splits(stops[..last], legs[..last - 1], cut)
+    then_is_associative(
+      summary_of(stops[..cut + 1], legs[..cut]),
+      legs[cut],
+      summary_of(stops[cut + 1..last], legs[cut + 1..last - 1]),
+      legs[last - 1],
+      summary_of_stop(stops[last]),
+    )
+  }
+}
+
+proof fn then_is_associative(a: Summary, to_b: Int, b: Summary, to_c: Int, c: Summary) {
+  require a.earliest <= a.latest, b.earliest <= b.latest, c.earliest <= c.latest
+  claim a.then(to_b, b).then(to_c, c) == a.then(to_b, b.then(to_c, c))
+}
