@@ -2,7 +2,10 @@
 // its proofs, and the package's users can't import it.
 
 import ./src/exact { summary_predicts_replay, summary_splits }
-import ./src/replay { replay }
+import ./src/replay {
+  is_timetable, meets_every_window, replay, replay_follows_the_clock, replay_wins_back_least,
+  time_taken, time_to_win_back,
+}
 import ./src/run { Run }
 import ./src/stop { Span, Stop }
 
@@ -51,4 +54,55 @@ pub proof fn any_start_is_predicted(run: Run, stops: [Stop], legs: [Span], start
   }
 
   summary_predicts_replay(stops, legs, start)
+}
+
+pub proof fn feasible_means_some_start_works(run: Run, stops: [Stop], legs: [Span]) {
+  require run.summarizes(stops, legs)
+  claim run.is_feasible() == any start: Int { meets_every_window(stops, legs, start) }
+
+  which_starts_work(run, stops, legs, run.latest_start)
+  prove every start: Int {
+    if meets_every_window(stops, legs, start) { run.is_feasible() }
+  } by {
+    which_starts_work(run, stops, legs, start)
+  }
+}
+
+// By a real clock, the starts that work are those up to the latest. None of them takes less than
+// the duration, and the recommended ones take just that.
+pub proof fn which_starts_work(run: Run, stops: [Stop], legs: [Span], start: Int) {
+  require run.summarizes(stops, legs)
+  claim meets_every_window(stops, legs, start) == (run.is_feasible() and start <= run.latest_start)
+  claim if meets_every_window(stops, legs, start) {
+    time_taken(stops, legs, start) >= run.duration
+      and (time_taken(stops, legs, start) == run.duration) == (start >= run.earliest_start)
+  }
+
+  summary_predicts_replay(stops, legs, start)
+  replay_follows_the_clock(stops, legs, start)
+}
+
+// Feasible or not, no start beats the summary in any way, and just the recommended ones equal it.
+pub proof fn recommended_starts_are_best(run: Run, stops: [Stop], legs: [Span], start: Int) {
+  require run.summarizes(stops, legs)
+
+  spec trip = replay(stops, legs, start)
+
+  claim trip.duration >= run.duration, trip.waiting >= run.waiting, trip.lateness >= run.lateness
+  claim (run.earliest_start <= start <= run.latest_start)
+    == (trip.duration == run.duration
+      and trip.waiting == run.waiting
+      and trip.lateness == run.lateness)
+
+  summary_predicts_replay(stops, legs, start)
+}
+
+// A planner is never told to win back more than it has to, even if it could pick the time of every
+// visit. So a run that some timetable can keep is never called infeasible.
+pub proof fn no_timetable_wins_back_less(run: Run, stops: [Stop], legs: [Span], timetable: [Int]) {
+  require run.summarizes(stops, legs), is_timetable(stops, timetable)
+  claim run.lateness <= time_to_win_back(stops, legs, timetable)
+
+  summary_predicts_replay(stops, legs, timetable[0])
+  replay_wins_back_least(stops, legs, timetable)
 }

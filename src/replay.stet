@@ -35,3 +35,84 @@ spec fn visit(before: Trip, travel: Int, stop: Stop) -> Trip {
     finish: arrival + waiting - lateness + stop.duration,
   }
 }
+
+// When the visit to `stops[at]` begins by a real clock, which wins no time back.
+pub spec fn begins(stops: [Stop], legs: [Span], start: Int, at: Int) -> Int {
+  require stops.size == legs.size + 1, 0 <= at < stops.size
+
+  if at == 0 { return max(start, stops[0].opens) }
+  max(begins(stops, legs, start, at - 1) + stops[at - 1].duration + legs[at - 1], stops[at].opens)
+}
+
+pub spec fn meets_every_window(stops: [Stop], legs: [Span], start: Int) -> Bool {
+  require stops.size == legs.size + 1
+
+  every at in 0..stops.size { begins(stops, legs, start, at) <= stops[at].closes }
+}
+
+// The time from `start` until the last stop is done, by a real clock.
+pub spec fn time_taken(stops: [Stop], legs: [Span], start: Int) -> Int {
+  require stops.size == legs.size + 1
+
+  begins(stops, legs, start, legs.size) + stops[legs.size].duration - start
+}
+
+// A timetable gives each visit a time to begin, in its window. This is the time that would have to
+// be cut from visits and travel to keep to it.
+pub spec fn time_to_win_back(stops: [Stop], legs: [Span], timetable: [Int]) -> Int {
+  require stops.size == legs.size + 1, timetable.size == stops.size
+
+  last = legs.size
+  if last == 0 { return 0 }
+  arrival = timetable[last - 1] + stops[last - 1].duration + legs[last - 1]
+  time_to_win_back(stops[..last], legs[..last - 1], timetable[..last])
+    + max(arrival - timetable[last], 0)
+}
+
+pub spec fn is_timetable(stops: [Stop], timetable: [Int]) -> Bool {
+  timetable.size == stops.size
+    and every at, stop in stops { stop.opens <= timetable[at] <= stop.closes }
+}
+
+// A replay has no lateness exactly when a real clock meets every window, and then the two agree.
+pub proof fn replay_follows_the_clock(stops: [Stop], legs: [Span], start: Int) {
+  require stops.size == legs.size + 1
+
+  spec trip = replay(stops, legs, start)
+
+  claim trip.lateness >= 0 and trip.finish == start + trip.duration - trip.lateness
+  claim (trip.lateness == 0) == meets_every_window(stops, legs, start)
+  claim if trip.lateness == 0 { trip.duration == time_taken(stops, legs, start) }
+
+  last = legs.size
+  if last > 0 {
+    replay_follows_the_clock(stops[..last], legs[..last - 1], start)
+    prove every at in 0..last {
+      begins(stops[..last], legs[..last - 1], start, at) == begins(stops, legs, start, at)
+    } by {
+      last_stop_changes_nothing_before_it(stops, legs, start, at)
+    }
+  }
+}
+
+proof fn last_stop_changes_nothing_before_it(stops: [Stop], legs: [Span], start: Int, at: Int) {
+  require stops.size == legs.size + 1, 0 <= at < legs.size
+  claim begins(stops[..legs.size], legs[..legs.size - 1], start, at)
+    == begins(stops, legs, start, at)
+}
+
+// The replay wins back no more than a timetable does, even counting what it would take to catch up
+// with that timetable at the last stop.
+pub proof fn replay_wins_back_least(stops: [Stop], legs: [Span], timetable: [Int]) {
+  require stops.size == legs.size + 1, is_timetable(stops, timetable)
+
+  spec last = legs.size
+  spec trip = replay(stops, legs, timetable[0])
+
+  claim trip.lateness + max(trip.finish - stops[last].duration - timetable[last], 0)
+    <= time_to_win_back(stops, legs, timetable)
+
+  if last > 0 {
+    replay_wins_back_least(stops[..last], legs[..last - 1], timetable[..last])
+  }
+}
