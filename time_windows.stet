@@ -6,6 +6,7 @@ pub module
 
 must not panic
 
+import ./src/route
 import ./src/run
 import ./src/stop
 
@@ -16,3 +17,5 @@ pub type InvalidStop = stop.InvalidStop
 pub type Run = run.Run
 pub type Outcome = run.Outcome
 pub type Overflow = run.Overflow
+
+pub type Route = route.Route
