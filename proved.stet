@@ -1,11 +1,12 @@
 // The laws that the package promises, stated about its real functions. This file is only here for
 // its proofs, and the package's users can't import it.
 
-import ./src/exact { summary_predicts_replay, summary_splits }
+import ./src/exact { summary_of, summary_predicts_replay, summary_splits }
 import ./src/replay {
   is_timetable, meets_every_window, replay, replay_follows_the_clock, replay_wins_back_least,
   time_taken, time_to_win_back,
 }
+import ./src/route { Route, replacement_splits }
 import ./src/run { Run }
 import ./src/stop { Span, Stop }
 
@@ -105,4 +106,30 @@ pub proof fn no_timetable_wins_back_less(run: Run, stops: [Stop], legs: [Span], 
 
   summary_predicts_replay(stops, legs, timetable[0])
   replay_wins_back_least(stops, legs, timetable)
+}
+
+// `try_replace` gives the summary of the changed route, whenever that fits. The other trials have
+// their claims beside their code.
+pub proof fn replacement_is_summarized(
+  route: Route,
+  from: Int,
+  to: Int,
+  travel_in: Span,
+  run: Run,
+  stops: [Stop],
+  legs: [Span],
+  travel_out: Span,
+) {
+  require 1 <= from <= to < route.stops.size, run.summarizes(stops, legs)
+
+  spec new_stops = route.stops_with(from, to, stops)
+  spec new_legs = route.legs_with(from, to, [travel_in] + legs + [travel_out])
+
+  claim if route.try_replace(from, to, travel_in, run, travel_out) returns changed {
+    changed.summarizes(new_stops, new_legs)
+  } else {
+    not summary_of(new_stops, new_legs).fits()
+  }
+
+  replacement_splits(route, from, to, travel_in, stops, legs, travel_out)
 }

@@ -53,6 +53,52 @@ pub fn Route.ending(self, from: Int) -> Run {
   @endings[from]
 }
 
+// The summary that the route would have with `stop` inserted before `stops[at]`.
+pub fn Route.try_insert(self, at: Int, travel_in: Span, stop: Stop, travel_out: Span) -> Run
+    fails Overflow {
+  require 1 <= at < @stops.size
+  spec stops = @stops_with(at, at, [stop])
+  spec legs = @legs_with(at, at, [travel_in, travel_out])
+
+  claim fails == not summary_of(stops, legs).fits()
+  claim if succeeds { result.summarizes(stops, legs) }
+  claim never allocates
+
+  proof replacement_splits(self, at, at, travel_in, [stop], [], travel_out)
+  @try_replace(at, at, travel_in, Run(stop), travel_out)
+}
+
+// The summary that the route would have with the stops of `run` in place of `stops[from..to]`. If
+// `from == to`, they're inserted.
+pub fn Route.try_replace(
+  self,
+  from: Int,
+  to: Int,
+  travel_in: Span,
+  run: Run,
+  travel_out: Span,
+) -> Run fails Overflow {
+  require 1 <= from <= to < @stops.size
+  claim never allocates
+
+  @beginning(from).join(travel_in, run).join(travel_out, @ending(to))
+}
+
+// The summary that the route would have without `stops[from..to]`, given the travel time across
+// the gap.
+pub fn Route.try_remove(self, from: Int, to: Int, travel: Span) -> Run fails Overflow {
+  require 1 <= from <= to < @stops.size
+  spec stops = @stops_with(from, to, [])
+  spec legs = @legs_with(from, to, [travel])
+
+  claim fails == not summary_of(stops, legs).fits()
+  claim if succeeds { result.summarizes(stops, legs) }
+  claim never allocates
+
+  proof summary_splits(stops, legs, from - 1)
+  @beginning(from).join(travel, @ending(to))
+}
+
 fn summarize_beginnings(stops: [Stop], legs: [Span]) -> List<Run> fails Overflow {
   require stops.size == legs.size + 1
   claim fails == not summary_of(stops, legs).fits()
@@ -90,4 +136,45 @@ fn summarize_endings(stops: [Stop], legs: [Span]) -> List<Run> fails Overflow {
   }
 
   runs
+}
+
+// The claims are written in terms of these definitions, which are never compiled.
+
+// The route's stops, with others in place of `stops[from..to]`.
+pub spec fn Route.stops_with(self, from: Int, to: Int, stops: [Stop]) -> [Stop] {
+  require 1 <= from <= to < @stops.size
+
+  @stops[..from] + stops + @stops[to..]
+}
+
+// The route's legs, with others in place of those that lead into, through and out of
+// `stops[from..to]`.
+pub spec fn Route.legs_with(self, from: Int, to: Int, legs: [Span]) -> [Span] {
+  require 1 <= from <= to < @stops.size
+
+  @legs[..from - 1] + legs + @legs[to..]
+}
+
+pub proof fn replacement_splits(
+  route: Route,
+  from: Int,
+  to: Int,
+  travel_in: Span,
+  stops: [Stop],
+  legs: [Span],
+  travel_out: Span,
+) {
+  require 1 <= from <= to < route.stops.size, stops.size == legs.size + 1
+
+  spec new_stops = route.stops_with(from, to, stops)
+  spec new_legs = route.legs_with(from, to, [travel_in] + legs + [travel_out])
+  spec beginning = summary_of(route.stops[..from], route.legs[..from - 1])
+  spec ending = summary_of(route.stops[to..], route.legs[to..])
+
+  claim summary_of(new_stops, new_legs)
+    == beginning.then(travel_in, summary_of(stops, legs)).then(travel_out, ending)
+
+  cut = from + legs.size
+  summary_splits(new_stops, new_legs, cut)
+  summary_splits(new_stops[..cut + 1], new_legs[..cut], from - 1)
 }
