@@ -18,3 +18,4 @@
 
 - A run starts on arrival at its first stop. To count the way there, begin with a stop for the depot.
 - Times may be negative. Durations and travel times may be 0, but not negative.
+- A route's first and last stops can't be removed or replaced, and nothing can be inserted outside them. To change those, prepare a new route.

@@ -99,6 +99,44 @@ pub fn Route.try_remove(self, from: Int, to: Int, travel: Span) -> Run fails Ove
   @beginning(from).join(travel, @ending(to))
 }
 
+// Makes the change that `try_insert` describes.
+pub fn Route.insert(edit self, at: Int, travel_in: Span, stop: Stop, travel_out: Span)
+    fails Overflow {
+  require 1 <= at < @stops.size
+  spec stops = (old self).stops_with(at, at, [stop])
+  spec legs = (old self).legs_with(at, at, [travel_in, travel_out])
+
+  claim fails == not summary_of(stops, legs).fits()
+  claim if succeeds { @stops == stops and @legs == legs } else { self == old self }
+
+  @replace(at, at, [stop], [travel_in, travel_out])
+}
+
+// Makes the change that `try_remove` describes.
+pub fn Route.remove(edit self, from: Int, to: Int, travel: Span) fails Overflow {
+  require 1 <= from <= to < @stops.size
+  spec stops = (old self).stops_with(from, to, [])
+  spec legs = (old self).legs_with(from, to, [travel])
+
+  claim fails == not summary_of(stops, legs).fits()
+  claim if succeeds { @stops == stops and @legs == legs } else { self == old self }
+
+  @replace(from, to, [], [travel])
+}
+
+// Puts `stops` in place of the route's `stops[from..to]`, and prepares the route again. `legs` has
+// the travel into, between and out of the new stops. If it fails, nothing changes.
+pub fn Route.replace(edit self, from: Int, to: Int, stops: [Stop], legs: [Span]) fails Overflow {
+  require 1 <= from <= to < @stops.size, legs.size == stops.size + 1
+  spec new_stops = (old self).stops_with(from, to, stops)
+  spec new_legs = (old self).legs_with(from, to, legs)
+
+  claim fails == not summary_of(new_stops, new_legs).fits()
+  claim if succeeds { @stops == new_stops and @legs == new_legs } else { self == old self }
+
+  self = Route(@stops[..from] + stops + @stops[to..], @legs[..from - 1] + legs + @legs[to..])
+}
+
 fn summarize_beginnings(stops: [Stop], legs: [Span]) -> List<Run> fails Overflow {
   require stops.size == legs.size + 1
   claim fails == not summary_of(stops, legs).fits()

@@ -58,3 +58,49 @@ test "a trial gives the changed route's summary" (
     }
   }
 }
+
+// A change's numbers are reduced to positions in the route as it is by then.
+type Change =
+  | insert(u8, Visit, Short)
+  | remove(u8, u8, Short)
+  | replace(u8, u8, Visit, Visit, Short)
+
+fn stretch(size: Int, start: u8, length: u8) -> (Int, Int) {
+  from = 1 + Int(start) % (size - 1)
+  (from, from + Int(length) % (size - from))
+}
+
+test "a changed route is as if newly prepared" (first: Visit, last: Visit, changes: List<Change>) {
+  var visits: List<Visit> = [first, last]
+  var route = prepared(visits)
+  for change in changes {
+    match change {
+      :insert(start, visit, out) => {
+        (at, _) = stretch(visits.size, start, 0)
+        route.insert(at, visit.travel, visit.stop(), out)
+        visits = spliced(visits, at, at, [visit], out)
+      }
+      :remove(start, length, out) => {
+        (from, to) = stretch(visits.size, start, length)
+        route.remove(from, to, out)
+        visits = spliced(visits, from, to, [], out)
+      }
+      :replace(start, length, a, b, out) => {
+        (from, to) = stretch(visits.size, start, length)
+        route.replace(from, to, [a.stop(), b.stop()], [a.travel, b.travel, out])
+        visits = spliced(visits, from, to, [a, b], out)
+      }
+    }
+
+    expect route == prepared(visits)
+  }
+}
+
+test "a change that doesn't fit leaves the route as it was" {
+  before = Route([Stop(0), Stop(5), Stop(1)], [2, 2])
+  var route = copy before
+  expect route.try_insert(1, Int.max_value(), Stop(0), 0) fails Overflow {}
+  expect route.insert(1, Int.max_value(), Stop(0), 0) fails Overflow {}
+  expect route.remove(1, 2, Int.max_value()) fails Overflow {}
+  expect route == before
+}
