@@ -1,0 +1,71 @@
+// Books a plumber's calls one at a time, each where it fits best, and prints the day.
+// Times are in minutes after midnight.
+
+import time_windows { Route, Run, Span, Stop }
+
+// The town is a grid, and a block takes a minute to drive.
+data Place { name: Text, east: u8, north: u8 }
+
+// The route only knows about times, so its places are kept beside it.
+type Day { places: List<Place>, route: Route }
+
+// Where a call could go, and what the day would then be like.
+data Slot { at: Int, travel_in: Span, travel_out: Span, run: Run }
+
+fn travel(from: Place, to: Place) -> Span {
+  (Int(from.east) - to.east).abs() + (Int(from.north) - to.north).abs()
+}
+
+// Being on time comes first, and then a short day.
+fn cost(run: Run) -> (Int, Int) { (run.lateness, run.duration) }
+
+fn Day.best_slot(self, place: Place, stop: Stop) -> Slot {
+  var best: Slot? = none
+  for at in 1..@places.size {
+    travel_in = travel(@places[at - 1], place)
+    travel_out = travel(place, @places[at])
+    run = @route.try_insert(at, travel_in, stop, travel_out)
+    if best is some(slot) and cost(slot.run) <= cost(run) { continue }
+    best = Slot { at, travel_in, travel_out, run }
+  }
+
+  best else panic("a day has two ends")
+}
+
+fn Day.book(edit self, place: Place, stop: Stop) {
+  slot = @best_slot(place, stop)
+  if not slot.run.is_feasible() {
+    Console.print("Can't fit {place.name}: {slot.run.lateness} minutes short.")
+    return
+  }
+
+  @route.insert(slot.at, slot.travel_in, stop, slot.travel_out)
+  @places.insert(slot.at, place)
+}
+
+fn Day.print(self) {
+  run = @route.summary()
+  Console.print("Leave between {clock(run.earliest_start)} and {clock(run.latest_start)}.")
+  Console.print("The day takes {run.duration} minutes, with {run.waiting} of waiting.")
+  for i, place in @places {
+    done = @route.beginning(i + 1).starting_at(run.earliest_start).finish
+    Console.print("  {clock(done - @route.stops[i].duration)}  {place.name}")
+  }
+}
+
+fn time(hour: Int, minute: Int = 0) -> Int { hour * 60 + minute }
+
+fn clock(minutes: Int) -> Text { "{(minutes / 60).zero_pad(2)}:{(minutes % 60).zero_pad(2)}" }
+
+fn main() {
+  yard = Place { name: "the yard", east: 10, north: 10 }
+  shift = Stop(0, opens: time(7), closes: time(17))
+  var day = Day { places: [yard, yard], route: Route([shift, shift], [0]) }
+
+  day.book(Place { name: "the bakery", east: 25, north: 5 }, Stop(45, time(8), time(9, 30)))
+  day.book(Place { name: "the school", east: 5, north: 30 }, Stop(60, time(11), time(12)))
+  day.book(Place { name: "the clinic", east: 30, north: 20 }, Stop(40, time(9), time(10, 15)))
+  day.book(Place { name: "the farm", east: 60, north: 45 }, Stop(90, time(9), time(10)))
+  day.book(Place { name: "the library", east: 0, north: 15 }, Stop(30, opens: time(12)))
+  day.print()
+}
