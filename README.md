@@ -1,3 +1,81 @@
 # time_windows
 
-Summaries of visit sequences that join in constant time. SPEC.md says what the package is for.
+A Stet package for planners of rounds and appointments. It summarizes a sequence of stops, each with a duration and a window in which it may begin, as a `Run` of five whole numbers. Two runs join in constant time, so you can judge a rearrangement without replaying its stops.
+
+Add it to your program with `stet add PATH/TO/THIS/FOLDER local/time_windows`.
+
+```stet
+import local/time_windows { Route, Run, Stop }
+
+fn main() {
+  // Times are in minutes after midnight here, but any unit will do.
+  depot = Stop(0, opens: 420, closes: 1020)
+  bakery = Stop(45, opens: 480, closes: 570)
+  school = Stop(60, opens: 660, closes: 720)
+
+  // It takes 30 minutes to get from the bakery to the school.
+  run = Run(bakery).join(30, Run(school))
+  Console.print("{run.duration} {run.waiting} {run.latest_start}")  // 150 15 570
+
+  // Prepare a route once, and then try changes to it. Here the school goes before stop 2.
+  var route = Route([depot, bakery, depot], [20, 20])
+  if route.try_insert(2, 30, school, 25).is_feasible() { route.insert(2, 30, school, 25) }
+  Console.print("{route.summary().duration}")  // 195
+}
+```
+
+demo/main.stet is a small planner to start from, which books each of a plumber's calls where it fits best.
+
+## Runs
+
+A run starts on arrival at its first stop, and ends when its last stop is done. An early arrival waits. A late one is taken to begin as the window closes, and the time that's won back counts as lateness, once.
+
+| Field | Meaning |
+|-|-|
+| `duration` | The shortest that the run can take, counting visits, travel and waiting. Lateness isn't taken off it. |
+| `waiting` | The waiting that no start avoids. |
+| `lateness` | The least time that would have to be won back to meet every window. |
+| `earliest_start`, `latest_start` | The recommended range, including both ends. An earlier start adds waiting, and a later one adds lateness. |
+
+| Call | What it gives |
+|-|-|
+| `Stop(duration, opens, closes)` | A stop that may begin from `opens` to `closes`, including both. Leave either out, and it's that end of Int's range. |
+| `Run(stop)` | The run of one stop. |
+| `Run.of_stops(stops, legs)` | The run of several, where `legs[i]` is the travel time from stop i to the next. |
+| `run.join(travel, next)` | This run, then the travel, then the next run. |
+| `run.is_feasible()` | Whether some start meets every window. |
+| `run.starting_at(start)` | The duration, waiting, lateness and finish for any one start. |
+
+## Routes
+
+`Route(stops, legs)` prepares the run of every beginning and ending. Changes go between its first and last stops. If you have no depot, put a `Stop(0)` at each end, with no travel to or from it.
+
+| Call | What it gives |
+|-|-|
+| `summary()`, `beginning(to)`, `ending(from)` | The run of all the stops, of `stops[..to]` or of `stops[from..]`. To try swapping two routes' tails, join one's beginning to the other's ending. |
+| `try_insert(at, travel_in, stop, travel_out)` | The run with a stop inserted before `stops[at]`. |
+| `try_remove(from, to, travel)` | The run without `stops[from..to]`. |
+| `try_replace(from, to, travel_in, run, travel_out)` | The run with another run in place of `stops[from..to]`. |
+| `insert(…)`, `remove(…)`, `replace(from, to, stops, legs)` | These make the change. For `replace`, `legs` has the travel into, between and out of the new stops. |
+
+Preparing or changing a route takes time in proportion to its size, as does `Run.of_stops`. The rest take constant time. On one x86-64 machine, bench/main.stet measured about 5 ns to try an insertion, on routes from a hundred stops to a million.
+
+## Failures
+
+- `Stop` fails with `InvalidStop` for a negative duration, or a window that closes before it opens.
+- A call fails with `Overflow` if its answer doesn't fit in an Int. There's no other limit on times.
+- A negative travel time, a position that's out of range, or a list of legs of the wrong size is the caller's mistake, and panics. Check a travel time that comes from outside with `Span.of(n)`.
+
+## What's proved
+
+These hold for all inputs. proved.stet has the laws, and src/replay.stet says what visiting stops means.
+
+- Three runs join to the same summary in either grouping. If one grouping overflows, so does the other.
+- A run is called feasible exactly when some start meets every window. The starts that do are those up to `latest_start`.
+- Any start in the recommended range achieves the reported duration, waiting and lateness. No start improves on any of them, and one outside the range is worse in at least one. For a start that misses a window, this counts time as won back, as above.
+- No choice of times for the visits needs less time won back than the reported lateness.
+- `starting_at` gives what a replay of the stops would.
+- A route's beginnings, endings and trials are the true summaries of the stops that they describe. A change leaves just the stops and legs that were asked for, or fails and changes nothing.
+- `Overflow` is reported only when the answer doesn't fit, and nothing panics, apart from the caller's mistakes above.
+
+The tests also compare summaries with a model that tries every start. Speed is only measured, and the demo is only tested.
