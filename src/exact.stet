@@ -71,19 +71,5 @@ pub proof fn summary_splits(stops: [Stop], legs: [Span], cut: Int) {
     .then(legs[cut], summary_of(stops[cut + 1..], legs[cut + 1..]))
 
   last = legs.size
-  if cut < last - 1 {
-    summary_splits(stops[..last], legs[..last - 1], cut)
-    then_is_associative(
-      summary_of(stops[..cut + 1], legs[..cut]),
-      legs[cut],
-      summary_of(stops[cut + 1..last], legs[cut + 1..last - 1]),
-      legs[last - 1],
-      summary_of_stop(stops[last]),
-    )
-  }
-}
-
-proof fn then_is_associative(a: Summary, to_b: Int, b: Summary, to_c: Int, c: Summary) {
-  require a.earliest <= a.latest, b.earliest <= b.latest, c.earliest <= c.latest
-  claim a.then(to_b, b).then(to_c, c) == a.then(to_b, b.then(to_c, c))
+  if cut < last - 1 { summary_splits(stops[..last], legs[..last - 1], cut) }
 }

@@ -87,18 +87,7 @@ pub proof fn replay_follows_the_clock(stops: [Stop], legs: [Span], start: Int) {
   last = legs.size
   if last > 0 {
     replay_follows_the_clock(stops[..last], legs[..last - 1], start)
-    prove every at in 0..last {
-      begins(stops[..last], legs[..last - 1], start, at) == begins(stops, legs, start, at)
-    } by {
-      last_stop_changes_nothing_before_it(stops, legs, start, at)
-    }
   }
-}
-
-proof fn last_stop_changes_nothing_before_it(stops: [Stop], legs: [Span], start: Int, at: Int) {
-  require stops.size == legs.size + 1, 0 <= at < legs.size
-  claim begins(stops[..legs.size], legs[..legs.size - 1], start, at)
-    == begins(stops, legs, start, at)
 }
 
 // The replay wins back no more than a timetable does, even counting what it would take to catch up
