@@ -19,6 +19,8 @@ pub type Route {
   claim every i, run in @beginnings { run.summarizes(@stops[..i + 1], @legs[..i]) }
   claim every i, run in @endings { run.summarizes(@stops[i..], @legs[i..]) }
 
+pub Route is Equal
+
 // Prepares a route, with two joins for each leg.
 pub fn Route.new(take stops: List<Stop>, take legs: List<Span>) -> Route fails Overflow {
   require stops.size == legs.size + 1
