@@ -20,7 +20,8 @@ pub fn grouping_makes_no_difference(a: Run, to_b: Span, b: Run, to_c: Span, c: R
   from_the_left == from_the_right
 }
 
-// These two say that a run summarizes its stops, however it was put together.
+// These two say that a run summarizes its stops, however it was put together, and that a join only
+// fails if that summary doesn't fit.
 pub proof fn one_stop_is_summarized(stop: Stop) { claim Run(stop).summarizes([stop], []) }
 
 pub proof fn joined_stops_are_summarized(
@@ -35,6 +36,8 @@ pub proof fn joined_stops_are_summarized(
   require a.summarizes(a_stops, a_legs), b.summarizes(b_stops, b_legs)
   claim if a.join(travel, b) returns run {
     run.summarizes(a_stops + b_stops, a_legs + [travel] + b_legs)
+  } else {
+    not summary_of(a_stops + b_stops, a_legs + [travel] + b_legs).fits()
   }
 
   summary_splits(a_stops + b_stops, a_legs + [travel] + b_legs, a_legs.size)
