@@ -9,13 +9,11 @@
 
 1. Three runs join to the same summary in either grouping.
 2. A run is called feasible exactly when some start time meets every window.
-3. Any start in the recommended range achieves the duration that the summary reports, and no start does better.
+3. Any start in the recommended range achieves the duration that the summary reports, and no start that meets every window does better.
 4. The waiting and the lateness that are reported are unavoidable: every start has at least that much, and a recommended start has just that much.
 5. Trying a change on a prepared route gives the summary that the changed route really has.
 6. No total is ever wrong because it's large. One that doesn't fit is refused, and a refused change leaves its route as it was.
 
 ## Other rules
 
-- A run starts on arrival at its first stop. To count the way there, begin with a stop for the depot.
-- Times may be negative. Durations and travel times may be 0, but not negative.
-- A route's first and last stops can't be removed or replaced, and nothing can be inserted outside them. To change those, prepare a new route.
+- Times may be negative, and durations and travel times may be 0.
