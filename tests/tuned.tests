@@ -1,0 +1,178 @@
+// Compares the package with its plain version, on routes whose numbers are ordinary, or near the
+// limits of 32 or 64 bits.
+
+import random
+import time_windows { Overflow, Route, Run, Span, Stop }
+import ./plain { PlainRoute, PlainRun }
+
+const top32 = (1 << 31) - 1
+const odd_spans = [top32 / 2, top32 - 9000, top32, top32 + 1, 1 << 32, 1 << 62, Int.max_value()]
+
+const odd_times = [
+  Int.min_value(),
+  -1 << 62,
+  -top32 - 2,
+  -top32 - 1,
+  top32,
+  top32 + 1,
+  Int.max_value(),
+]
+
+// Makes stops and travel times. Of every 100 numbers, about `oddness` are extreme.
+type Maker { rng: random.Rng, origin: Int, unit: Int, pace: Int, oddness: Int }
+
+fn Maker.new(seed: Int) -> Maker {
+  var maker = Maker { rng: random.new(seed), origin: 0, unit: 1, pace: 0, oddness: 0 }
+  maker.origin = maker.pick([0, 0, 0, -9000, top32 - 9000, -top32 - 900, 1 << 41])
+  maker.unit = maker.pick([1, 1, 60, 60, 200_000, 4_000_000])
+  maker.pace = maker.pick([0, 12, 17, 30])
+  maker.oddness = maker.pick([0, 0, 1, 5, 30])
+  maker
+}
+
+fn Maker.pick(edit self, choices: [Int]) -> Int { choices[@rng.below(choices.size)] }
+
+fn Maker.is_odd(edit self) -> Bool { @rng.below(100) < @oddness }
+
+fn Maker.span(edit self) -> Span {
+  if @is_odd() { @pick(odd_spans) } else { @rng.below(18) * @unit }
+}
+
+fn Maker.stop(edit self, position: Int) -> Stop {
+  var opens = @origin + (position * @pace + @rng.below(60)) * @unit
+  var closes = opens + @rng.below(180) * @unit
+  if @is_odd() { opens = @pick(odd_times) }
+  if @is_odd() { closes = @pick(odd_times) }
+  Stop(@span(), min(opens, closes), max(opens, closes))
+}
+
+// Each end may have a few stops whose windows have no limit on one side, or on both.
+fn Maker.route(edit self, size: Size) -> PlainRoute {
+  oddness = replace(edit @oddness, 0)
+  var stops = List.filled_by(size, position => @stop(position))
+  legs = List<Span>.filled_by(size - 1, _ => @span())
+  @oddness = oddness
+
+  open_ends = @pick([0, 0, 1, 3])
+  for i, edit stop in stops {
+    if min(i, size - 1 - i) >= open_ends { continue }
+    opens = @pick([Int.min_value(), stop.opens])
+    stop = Stop(stop.duration, opens, @pick([stop.closes, Int.max_value()]))
+  }
+
+  PlainRoute(stops, legs)
+}
+
+fn expect_same(route: Route, plain: PlainRoute) {
+  expect route.stops == plain.stops and route.legs == plain.legs
+  expect PlainRun(route.summary()) == plain.endings[0]
+  for i in 0..plain.stops.size {
+    expect PlainRun(route.beginning(i + 1)) == plain.beginnings[i]
+    expect PlainRun(route.ending(i)) == plain.endings[i]
+  }
+
+  // Routes are compared field by field, so none of those may depend on the changes that led here.
+  expect route == Route(plain.stops, plain.legs)
+}
+
+data Change { from: Int, to: Int, stops: List<Stop>, legs: List<Span> }
+
+fn Maker.change(edit self, size: Int) -> Change {
+  from = 1 + @rng.below(size - 1)
+  count = @pick([0, 1, 1, 2, 3])
+  Change {
+    from,
+    to: min(from + @pick([0, 0, 1, 1, 2, 4]), size - 1),
+    stops: List.filled_by(count, _ => @stop(from)),
+    legs: List<Span>.filled_by(count + 1, _ => @span()),
+  }
+}
+
+fn Change.try_on(self, route: Route) -> Run fails Overflow {
+  count = @stops.size
+  if count == 0 { return route.try_remove(@from, @to, @legs[0]) }
+  if count == 1 and @from == @to {
+    return route.try_insert(@from, @legs[0], @stops[0], @legs[1])
+  }
+
+  route.try_replace(@from, @to, @legs[0], Run.of_stops(@stops, @legs[1..count]), @legs[count])
+}
+
+fn Change.make(self, edit route: Route) fails Overflow {
+  if @stops.is_empty() {
+    route.remove(@from, @to, @legs[0])
+  } else if @stops.size == 1 and @from == @to {
+    route.insert(@from, @legs[0], @stops[0], @legs[1])
+  } else {
+    route.replace(@from, @to, @stops, @legs)
+  }
+}
+
+fn Change.compare(self, edit route: Route, edit plain: PlainRoute) {
+  changed: PlainRoute? = plain.replaced(@from, @to, @stops, @legs) catch _ { none }
+  if changed is some(expected) {
+    expect PlainRun(@try_on(route)) == expected.endings[0]
+    @make(edit route)
+    plain = expected
+  } else {
+    expect @try_on(route) fails Overflow {}
+    expect @make(edit route) fails Overflow {}
+  }
+
+  expect_same(route, plain)
+}
+
+// The change that would take this one back.
+fn Change.undoing(self, before: PlainRoute) -> Change {
+  Change {
+    from: @from,
+    to: @from + @stops.size,
+    stops: before.stops[@from..@to],
+    legs: before.legs[@from - 1..@to],
+  }
+}
+
+fn compare_changes(seed: Int, size: Size, count: Int) {
+  var maker = Maker(seed)
+  var plain = maker.route(size)
+  var route = Route(plain.stops, plain.legs)
+  for _ in 0..count {
+    change = maker.change(plain.stops.size)
+    undoing = change.undoing(plain)
+    before = copy plain
+    change.compare(edit route, edit plain)
+
+    // This brings a route back from extreme numbers to ordinary ones.
+    if plain != before and maker.rng.chance(0.4) { undoing.compare(edit route, edit plain) }
+  }
+}
+
+test "any join is the same as the plain one" (a: Run, travel: Span, b: Run) {
+  tuned: PlainRun? = PlainRun(a.join(travel, b)) catch _ { none }
+  plain: PlainRun? = PlainRun(a).join(travel, PlainRun(b)) catch _ { none }
+  expect tuned == plain
+}
+
+test "generated routes change as the plain ones do" (seed: u32, size: u8) {
+  compare_changes(seed, 2 + Int(size), 6)
+}
+
+test "short routes change as the plain ones do" {
+  set_time_limit(120s)
+  for seed in 0..600 { compare_changes(seed, 2 + seed % 40, 12) }
+}
+
+test "long routes change as the plain ones do" {
+  set_time_limit(120s)
+  for seed in 0..120 { compare_changes(seed, 600, 8) }
+}
+
+test "a route can be a key, however it was reached" {
+  depot = Stop(0, 0, 100)
+  var route = Route([depot, depot], [0])
+  seen = Set.of([route])
+  route.insert(1, 1 << 40, Stop(5), 2)
+  expect not seen.has(route)
+  route.remove(1, 2, 0)
+  expect seen.has(route)
+}
