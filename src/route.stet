@@ -56,7 +56,7 @@ pub fn Route.ending(self, from: Int) -> Run {
 }
 
 // The summary that the route would have with `stop` inserted before `stops[at]`.
-pub fn Route.try_insert(self, at: Int, travel_in: Span, stop: Stop, travel_out: Span) -> Run
+pub inline fn Route.try_insert(self, at: Int, travel_in: Span, stop: Stop, travel_out: Span) -> Run
     fails Overflow {
   require 1 <= at < @stops.size
   spec stops = @stops_with(at, at, [stop])
@@ -72,7 +72,7 @@ pub fn Route.try_insert(self, at: Int, travel_in: Span, stop: Stop, travel_out: 
 
 // The summary that the route would have with the stops of `run` in place of `stops[from..to]`. If
 // `from == to`, they're inserted.
-pub fn Route.try_replace(
+pub inline fn Route.try_replace(
   self,
   from: Int,
   to: Int,
@@ -88,7 +88,7 @@ pub fn Route.try_replace(
 
 // The summary that the route would have without `stops[from..to]`, given the travel time across
 // the gap.
-pub fn Route.try_remove(self, from: Int, to: Int, travel: Span) -> Run fails Overflow {
+pub inline fn Route.try_remove(self, from: Int, to: Int, travel: Span) -> Run fails Overflow {
   require 1 <= from <= to < @stops.size
   spec stops = @stops_with(from, to, [])
   spec legs = @legs_with(from, to, [travel])

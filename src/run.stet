@@ -1,6 +1,7 @@
 // The summary of a sequence of stops, and the join of two such summaries. This is the time window
 // concatenation of Vidal, Crainic, Gendreau and Prins (2013), who call lateness "time warp".
 
+import hint
 import ./exact { Summary, summary_of, summary_of_stop, summary_splits }
 import ./replay { Trip }
 import ./stop { Span, Stop }
@@ -54,7 +55,7 @@ pub fn Run.new(stop: Stop) -> Run {
 }
 
 // Summarizes `stops` in order, where `legs[i]` is the travel time from stop i to the next.
-pub fn Run.of_stops(stops: [Stop], legs: [Span]) -> Run fails Overflow {
+pub inline fn Run.of_stops(stops: [Stop], legs: [Span]) -> Run fails Overflow {
   require stops.size == legs.size + 1
   claim fails == not summary_of(stops, legs).fits()
   claim if succeeds { result.summarizes(stops, legs) }
@@ -81,9 +82,9 @@ pub fn Run.starting_at(self, start: Int) -> Outcome fails Overflow {
   claim fails == not trip.fits()
   claim if succeeds { result.exact() == trip }
 
-  added_waiting = overshoot(@earliest_start, 0, start)
-  added_lateness = overshoot(start, 0, @latest_start)
-  in_range = start.clamp(@earliest_start, @latest_start)
+  added_waiting = excess(@earliest_start, start)
+  added_lateness = excess(start, @latest_start)
+  in_range = @nearest_start(start)
 
   Outcome {
     duration: add(@duration, added_waiting),
@@ -95,11 +96,11 @@ pub fn Run.starting_at(self, start: Int) -> Outcome fails Overflow {
 
 // Summarizes this run, then `travel`, then `next`, in constant time. It fails only if the joined
 // duration or lateness doesn't fit in an Int.
-pub fn Run.join(self, travel: Span, next: Run) -> Run fails Overflow {
+pub inline fn Run.join(self, travel: Span, next: Run) -> Run fails Overflow {
   spec joined = @exact().then(travel, next.exact())
 
-  claim fails == not joined.fits()
-  claim if succeeds { result.exact() == joined }
+  tested claim fails == not joined.fits()
+  tested claim if succeeds { result.exact() == joined }
   claim never allocates
 
   // After a recommended start, the clock moves on by `lead` before the next run is reached.
@@ -107,35 +108,49 @@ pub fn Run.join(self, travel: Span, next: Run) -> Run fails Overflow {
   lead = elapsed - @lateness
 
   // If that can't land in the next run's recommended range, the gap is waited out or won back.
-  added_waiting = overshoot(next.earliest_start, -lead, @latest_start)
-  added_lateness = overshoot(@earliest_start, lead, next.latest_start)
+  (earliest_start, added_waiting) = @arriving_from(next.earliest_start, lead)
+  (latest_start, added_lateness) = @arriving_by(next.latest_start, lead)
 
   Run {
     duration: add(add(elapsed, added_waiting), next.duration),
     waiting: @waiting + added_waiting + next.waiting,
     lateness: add(add(@lateness, added_lateness), next.lateness),
-    earliest_start: @nearest_start(next.earliest_start, lead),
-    latest_start: @nearest_start(next.latest_start, lead),
+    earliest_start,
+    latest_start,
   }
 }
 
-// The recommended start that comes closest to being `lead` ahead of `arrival`.
-fn Run.nearest_start(self, arrival: Int, lead: Int) -> Int {
-  // Saturating loses nothing, since a difference beyond Int's range is beyond this range too.
-  arrival.saturating_sub(lead).clamp(@earliest_start, @latest_start)
-}
-
-// How far `time + shift` is past `limit`, or 0 if it isn't.
-fn overshoot(time: Int, shift: Int, limit: Int) -> Span fails Overflow {
-  // Only times at the ends of Int's range need an i128, which would make every join twice as slow.
-  if time.checked_add(shift) is some(shifted) {
-    return max(shifted, limit).checked_sub(limit) else fail Overflow {}
+// The recommended start that comes closest to being `lead` ahead of `opens`, and the waiting that
+// it leaves.
+inline fn Run.arriving_from(self, opens: Int, lead: Int) -> (Int, Span) fails Overflow {
+  if opens.checked_sub(lead) is some(ideal) {
+    return (@nearest_start(ideal), excess(ideal, @latest_start))
   }
 
-  Int.of(max(i128(time) + shift - limit, 0)) else fail Overflow {}
+  hint.cold_path()
+  if lead > 0 { return (@earliest_start, 0) }
+  (@latest_start, Int.of(i128(opens) - lead - @latest_start) else fail Overflow {})
 }
 
-fn add(a: Span, b: Span) -> Span fails Overflow { a.checked_add(b) else fail Overflow {} }
+// Likewise for `closes`, and the lateness.
+inline fn Run.arriving_by(self, closes: Int, lead: Int) -> (Int, Span) fails Overflow {
+  if closes.checked_sub(lead) is some(ideal) {
+    return (@nearest_start(ideal), excess(@earliest_start, ideal))
+  }
+
+  hint.cold_path()
+  if lead < 0 { return (@latest_start, 0) }
+  (@earliest_start, Int.of(i128(@earliest_start) + lead - closes) else fail Overflow {})
+}
+
+inline fn Run.nearest_start(self, time: Int) -> Int { time.clamp(@earliest_start, @latest_start) }
+
+// How far `time` is past `limit`, or 0 if it isn't.
+inline fn excess(time: Int, limit: Int) -> Span fails Overflow {
+  max(time, limit).checked_sub(limit) else fail Overflow {}
+}
+
+inline fn add(a: Span, b: Span) -> Span fails Overflow { a.checked_add(b) else fail Overflow {} }
 
 // The claims are written in terms of these definitions, which are never compiled.
 
