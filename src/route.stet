@@ -2,6 +2,8 @@
 // can be tried in constant time.
 
 import ./exact { summary_of, summary_splits }
+import ./lists { splice }
+import ./prepared { Prepared }
 import ./run { Overflow, Run }
 import ./stop { Span, Stop }
 
@@ -13,46 +15,51 @@ pub type Route {
   // `legs[i]` is the travel time from stop i to the next.
   pub readonly legs: List<Span>,
 
-  beginnings: List<Run>,
-  endings: List<Run>,
-} where stops.size == legs.size + 1 and beginnings.size == stops.size and endings.size == stops.size
-  claim every i, run in @beginnings { run.summarizes(@stops[..i + 1], @legs[..i]) }
-  claim every i, run in @endings { run.summarizes(@stops[i..], @legs[i..]) }
+  beginnings: Prepared,
+  endings: Prepared,
+}
+  where stops.size == legs.size + 1
+    and beginnings.runs.size == stops.size
+    and endings.runs.size == stops.size
+  tested claim every i, run in @beginnings.runs { run.summarizes(@stops[..i + 1], @legs[..i]) }
+  tested claim every i in 0..@stops.size {
+    @endings.runs[@legs.size - i].summarizes(@stops[i..], @legs[i..])
+  }
 
 pub Route is Equal
 
 // Prepares a route, with two joins for each leg.
 pub fn Route.new(take stops: List<Stop>, take legs: List<Span>) -> Route fails Overflow {
   require stops.size == legs.size + 1
-  claim fails == not summary_of(old stops, old legs).fits()
-  claim if succeeds { result.stops == old stops and result.legs == old legs }
+  tested claim fails == not summary_of(old stops, old legs).fits()
+  tested claim if succeeds { result.stops == old stops and result.legs == old legs }
 
-  beginnings = summarize_beginnings(stops, legs)
-  endings = summarize_endings(stops, legs)
+  beginnings = Prepared(:beginnings, stops, legs)
+  endings = Prepared(:endings, stops, legs)
   Route { stops, legs, beginnings, endings }
 }
 
 // The summary of the whole route.
 pub fn Route.summary(self) -> Run {
-  claim result.summarizes(@stops, @legs)
+  tested claim result.summarizes(@stops, @legs)
 
-  @endings[0]
+  @endings.runs[@legs.size]
 }
 
 // The summary of `stops[..to]`.
 pub fn Route.beginning(self, to: Int) -> Run {
   require 1 <= to <= @stops.size
-  claim result.summarizes(@stops[..to], @legs[..to - 1])
+  tested claim result.summarizes(@stops[..to], @legs[..to - 1])
 
-  @beginnings[to - 1]
+  @beginnings.runs[to - 1]
 }
 
 // The summary of `stops[from..]`.
 pub fn Route.ending(self, from: Int) -> Run {
   require 0 <= from < @stops.size
-  claim result.summarizes(@stops[from..], @legs[from..])
+  tested claim result.summarizes(@stops[from..], @legs[from..])
 
-  @endings[from]
+  @endings.runs[@legs.size - from]
 }
 
 // The summary that the route would have with `stop` inserted before `stops[at]`.
@@ -62,8 +69,8 @@ pub inline fn Route.try_insert(self, at: Int, travel_in: Span, stop: Stop, trave
   spec stops = @stops_with(at, at, [stop])
   spec legs = @legs_with(at, at, [travel_in, travel_out])
 
-  claim fails == not summary_of(stops, legs).fits()
-  claim if succeeds { result.summarizes(stops, legs) }
+  tested claim fails == not summary_of(stops, legs).fits()
+  tested claim if succeeds { result.summarizes(stops, legs) }
   claim never allocates
 
   proof replacement_splits(self, at, at, travel_in, [stop], [], travel_out)
@@ -93,8 +100,8 @@ pub inline fn Route.try_remove(self, from: Int, to: Int, travel: Span) -> Run fa
   spec stops = @stops_with(from, to, [])
   spec legs = @legs_with(from, to, [travel])
 
-  claim fails == not summary_of(stops, legs).fits()
-  claim if succeeds { result.summarizes(stops, legs) }
+  tested claim fails == not summary_of(stops, legs).fits()
+  tested claim if succeeds { result.summarizes(stops, legs) }
   claim never allocates
 
   proof summary_splits(stops, legs, from - 1)
@@ -108,8 +115,8 @@ pub fn Route.insert(edit self, at: Int, travel_in: Span, stop: Stop, travel_out:
   spec stops = (old self).stops_with(at, at, [stop])
   spec legs = (old self).legs_with(at, at, [travel_in, travel_out])
 
-  claim fails == not summary_of(stops, legs).fits()
-  claim if succeeds { @stops == stops and @legs == legs } else { self == old self }
+  tested claim fails == not summary_of(stops, legs).fits()
+  tested claim if succeeds { @stops == stops and @legs == legs } else { self == old self }
 
   @replace(at, at, [stop], [travel_in, travel_out])
 }
@@ -120,62 +127,32 @@ pub fn Route.remove(edit self, from: Int, to: Int, travel: Span) fails Overflow 
   spec stops = (old self).stops_with(from, to, [])
   spec legs = (old self).legs_with(from, to, [travel])
 
-  claim fails == not summary_of(stops, legs).fits()
-  claim if succeeds { @stops == stops and @legs == legs } else { self == old self }
+  tested claim fails == not summary_of(stops, legs).fits()
+  tested claim if succeeds { @stops == stops and @legs == legs } else { self == old self }
 
   @replace(from, to, [], [travel])
 }
 
-// Puts `stops` in place of the route's `stops[from..to]`, and prepares the route again. `legs` has
-// the travel into, between and out of the new stops. If it fails, nothing changes.
+// Puts `stops` in place of the route's `stops[from..to]`, where `legs` has the travel into,
+// between and out of the new stops. If it fails, nothing changes.
 pub fn Route.replace(edit self, from: Int, to: Int, stops: [Stop], legs: [Span]) fails Overflow {
   require 1 <= from <= to < @stops.size, legs.size == stops.size + 1
   spec new_stops = (old self).stops_with(from, to, stops)
   spec new_legs = (old self).legs_with(from, to, legs)
 
-  claim fails == not summary_of(new_stops, new_legs).fits()
-  claim if succeeds { @stops == new_stops and @legs == new_legs } else { self == old self }
+  tested claim fails == not summary_of(new_stops, new_legs).fits()
+  tested claim if succeeds { @stops == new_stops and @legs == new_legs } else { self == old self }
 
-  self = Route(@stops[..from] + stops + @stops[to..], @legs[..from - 1] + legs + @legs[to..])
-}
+  // Every beginning and ending fits if the whole route does, so nothing fails after this.
+  var run = @beginning(from)
+  for i, stop in stops { run = run.join(legs[i], Run(stop)) }
+  _ = run.join(legs[stops.size], @ending(to))
 
-fn summarize_beginnings(stops: [Stop], legs: [Span]) -> List<Run> fails Overflow {
-  require stops.size == legs.size + 1
-  claim fails == not summary_of(stops, legs).fits()
-  claim if succeeds { result.size == stops.size }
-  claim if succeeds {
-    every i, run in result { run.summarizes(stops[..i + 1], legs[..i]) }
-  }
-
-  var runs = List.filled(stops.size, Run(stops[0]))
-  for i, leg in legs {
-    invariant every j in 0..=i { runs[j].summarizes(stops[..j + 1], legs[..j]) }
-
-    proof if i + 1 < legs.size { summary_splits(stops, legs, i + 1) }
-    runs[i + 1] = runs[i].join(leg, Run(stops[i + 1]))
-  }
-
-  runs
-}
-
-fn summarize_endings(stops: [Stop], legs: [Span]) -> List<Run> fails Overflow {
-  require stops.size == legs.size + 1
-  claim fails == not summary_of(stops, legs).fits()
-  claim if succeeds { result.size == stops.size }
-  claim if succeeds {
-    every i, run in result { run.summarizes(stops[i..], legs[i..]) }
-  }
-
-  var runs = List.filled(stops.size, Run(stops[legs.size]))
-  for i, leg in reverse legs {
-    invariant every j in i..stops.size { runs[j].summarizes(stops[j..], legs[j..]) }
-
-    proof summary_splits(stops[i..], legs[i..], 0)
-    proof if i > 0 { summary_splits(stops, legs, i - 1) }
-    runs[i] = Run(stops[i]).join(leg, runs[i + 1])
-  }
-
-  runs
+  kept_endings = @stops.size - to
+  splice(edit @stops, from, to, stops)
+  splice(edit @legs, from - 1, to, legs)
+  @beginnings.update(:beginnings, @stops, @legs, from)
+  @endings.update(:endings, @stops, @legs, kept_endings)
 }
 
 // The claims are written in terms of these definitions, which are never compiled.
