@@ -1,52 +1,123 @@
-// The summaries of all of a route's beginnings, or all of its endings.
-//
-// Both are counted from their own end of the route: number 0 has just the stop at that end, and
-// each of the others has one more stop. So a change leaves the ones before it where they are.
+// The summaries on one side of a route: all of its beginnings, or all of its endings.
 
+import hint
+import ./packed { Packed, pack }
 import ./run { Overflow, Run }
+import ./side { Side }
 import ./stop { Span, Stop }
 
-pub type Side = beginnings | endings
-
-// The stop that summary `number` adds to the one before it, and the leg between them.
-inline fn Side.step(self, stops: [Stop], legs: [Span], number: Int) -> (Span, Stop) {
-  require stops.size == legs.size + 1, 1 <= number < stops.size
-
-  match self {
-    :beginnings => (legs[number - 1], stops[number])
-    :endings => (legs[legs.size - number], stops[legs.size - number])
-  }
-}
-
-inline fn Side.extend(self, run: Run, leg: Span, stop: Stop) -> Run fails Overflow {
-  match self {
-    :beginnings => run.join(leg, Run(stop))
-    :endings => Run(stop).join(leg, run)
-  }
-}
-
-pub type Prepared { pub readonly runs: List<Run> }
+// `wide` has the summaries up to the last one that can't be packed, and `packed` has the rest. So
+// `wide` is usually empty, or has just a depot whose window has no limit.
+//
+// Callers compare routes and use them as keys, so the same stops must always be divided alike.
+pub type Prepared { wide: List<Run>, packed: List<Packed> }
 
 pub Prepared is Equal
 
 pub fn Prepared.new(side: Side, stops: [Stop], legs: [Span]) -> Prepared fails Overflow {
   require stops.size == legs.size + 1
 
-  var prepared = Prepared { runs: [Run(stops[if side is :beginnings { 0 } else { legs.size }])] }
-  prepared.update(side, stops, legs, 1)
+  var prepared = Prepared { wide: [], packed: [] }
+  prepared.complete(side, stops, legs)
   prepared
+}
+
+pub inline fn Prepared.size(self) -> Int { @wide.size + @packed.size }
+
+pub inline fn Prepared.run(self, side: Side, number: Int) -> Run {
+  require 0 <= number < @size()
+
+  if number < @wide.size { @wide[number] } else { @packed[number - @wide.size].unpack(side) }
+}
+
+pub inline fn Prepared.packed_at(self, number: Int) -> Packed? {
+  require 0 <= number < @size()
+
+  if number < @wide.size { none } else { @packed[number - @wide.size] }
+}
+
+// The summary that's `back` before the last one, if it's packed.
+pub inline fn Prepared.packed_from_last(self, back: Size) -> Packed? {
+  if back < @packed.size { @packed[@packed.size - 1 - back] } else { none }
 }
 
 // Keeps the first `kept` summaries, and works out the rest for these stops and legs.
 pub inline fn Prepared.update(edit self, side: Side, stops: [Stop], legs: [Span], kept: Int)
     fails Overflow {
-  require stops.size == legs.size + 1, 1 <= kept <= min(@runs.size, stops.size)
+  require stops.size == legs.size + 1, 1 <= kept <= min(@size(), stops.size)
 
-  @runs.truncate(kept)
-  var run = copy @runs[kept - 1]
-  for number in kept..stops.size {
-    (leg, stop) = side.step(stops, legs, number)
-    run = side.extend(run, leg, stop)
-    @runs.push(run)
+  if kept > @wide.size {
+    @extend_packed(side, stops, legs, kept)
+  } else {
+    @packed.clear()
+    @wide.truncate(kept)
+    while @wide.last() is some(last) and pack(side, last) is not none { @wide.pop() }
   }
+
+  if @size() < stops.size { @complete(side, stops, legs) }
+}
+
+// Adds the summaries that are missing.
+fn Prepared.complete(edit self, side: Side, stops: [Stop], legs: [Span]) fails Overflow {
+  require stops.size == legs.size + 1
+
+  // Each side gets its own copy of the loops.
+  hint.no_inline()
+  match side {
+    :beginnings => @complete_side(:beginnings, stops, legs)
+    :endings => @complete_side(:endings, stops, legs)
+  }
+}
+
+inline fn Prepared.complete_side(edit self, side: Side, stops: [Stop], legs: [Span])
+    fails Overflow {
+  require stops.size == legs.size + 1
+
+  if @size() == 0 { @push(side, Run(side.first(stops))) }
+  while @size() < stops.size {
+    (leg, stop) = side.step(stops, legs, @size())
+    @push(side, side.extend(@run(side, @size() - 1), leg, stop))
+    if not @packed.is_empty() { @extend_packed(side, stops, legs, @size()) }
+  }
+}
+
+inline fn Prepared.push(edit self, side: Side, run: Run) {
+  if pack(side, run) is some(packed) {
+    @packed.push(packed)
+  } else {
+    for packed in @packed { @wide.push(packed.unpack(side)) }
+    @packed.clear()
+    @wide.push(run)
+  }
+}
+
+// Keeps the first `kept` summaries, and adds the next ones for as long as they can be packed.
+inline fn Prepared.extend_packed(edit self, side: Side, stops: [Stop], legs: [Span], kept: Int) {
+  require stops.size == legs.size + 1, @wide.size < kept <= min(@size(), stops.size)
+
+  start = kept - @wide.size
+  count = stops.size - kept
+  last = copy @packed[start - 1]
+  @packed.grow_to(start + count, last)
+  edit next = @packed[start..start + count]
+  done = match side {
+    :beginnings => extend_beginning(last, stops[kept..], legs[kept - 1..], edit next)
+    :endings => extend_ending(last, stops[..count], legs[..count], edit next)
+  }
+
+  @packed.truncate(start + done)
+}
+
+fn extend_beginning(last: Packed, stops: [Stop], legs: [Span], edit next: [Packed]) -> Size {
+  require stops.size == next.size, legs.size == next.size
+
+  hint.no_inline()
+  last.extend(:beginnings, stops, legs, edit next)
+}
+
+fn extend_ending(last: Packed, stops: [Stop], legs: [Span], edit next: [Packed]) -> Size {
+  require stops.size == next.size, legs.size == next.size
+
+  hint.no_inline()
+  last.extend(:endings, stops, legs, edit next)
 }

@@ -1,8 +1,10 @@
 // A sequence of stops with every beginning and ending summarized ahead of time, so that a change
 // can be tried in constant time.
 
+import hint
 import ./exact { summary_of, summary_splits }
 import ./lists { splice }
+import ./packed { join_through }
 import ./prepared { Prepared }
 import ./run { Overflow, Run }
 import ./stop { Span, Stop }
@@ -19,11 +21,13 @@ pub type Route {
   endings: Prepared,
 }
   where stops.size == legs.size + 1
-    and beginnings.runs.size == stops.size
-    and endings.runs.size == stops.size
-  tested claim every i, run in @beginnings.runs { run.summarizes(@stops[..i + 1], @legs[..i]) }
+    and beginnings.size() == stops.size
+    and endings.size() == stops.size
   tested claim every i in 0..@stops.size {
-    @endings.runs[@legs.size - i].summarizes(@stops[i..], @legs[i..])
+    @beginnings.run(:beginnings, i).summarizes(@stops[..i + 1], @legs[..i])
+  }
+  tested claim every i in 0..@stops.size {
+    @endings.run(:endings, @legs.size - i).summarizes(@stops[i..], @legs[i..])
   }
 
 pub Route is Equal
@@ -40,26 +44,26 @@ pub fn Route.new(take stops: List<Stop>, take legs: List<Span>) -> Route fails O
 }
 
 // The summary of the whole route.
-pub fn Route.summary(self) -> Run {
+pub inline fn Route.summary(self) -> Run {
   tested claim result.summarizes(@stops, @legs)
 
-  @endings.runs[@legs.size]
+  @endings.run(:endings, @legs.size)
 }
 
 // The summary of `stops[..to]`.
-pub fn Route.beginning(self, to: Int) -> Run {
+pub inline fn Route.beginning(self, to: Int) -> Run {
   require 1 <= to <= @stops.size
   tested claim result.summarizes(@stops[..to], @legs[..to - 1])
 
-  @beginnings.runs[to - 1]
+  @beginnings.run(:beginnings, to - 1)
 }
 
 // The summary of `stops[from..]`.
-pub fn Route.ending(self, from: Int) -> Run {
+pub inline fn Route.ending(self, from: Int) -> Run {
   require 0 <= from < @stops.size
   tested claim result.summarizes(@stops[from..], @legs[from..])
 
-  @endings.runs[@legs.size - from]
+  @endings.run(:endings, @legs.size - from)
 }
 
 // The summary that the route would have with `stop` inserted before `stops[at]`.
@@ -90,6 +94,28 @@ pub inline fn Route.try_replace(
   require 1 <= from <= to < @stops.size
   claim never allocates
 
+  if @beginnings.packed_at(from - 1) is some(before)
+      and @endings.packed_from_last(to) is some(after)
+      and join_through(before, travel_in, run, travel_out, after) is some(joined) {
+    return joined
+  }
+
+  hint.cold_path()
+  @try_replace_unpacked(from, to, travel_in, run, travel_out)
+}
+
+// This is kept out of the callers' loops, where it would take up registers.
+fn Route.try_replace_unpacked(
+  self,
+  from: Int,
+  to: Int,
+  travel_in: Span,
+  run: Run,
+  travel_out: Span,
+) -> Run fails Overflow {
+  require 1 <= from <= to < @stops.size
+
+  hint.no_inline()
   @beginning(from).join(travel_in, run).join(travel_out, @ending(to))
 }
 
@@ -105,7 +131,7 @@ pub inline fn Route.try_remove(self, from: Int, to: Int, travel: Span) -> Run fa
   claim never allocates
 
   proof summary_splits(stops, legs, from - 1)
-  @beginning(from).join(travel, @ending(to))
+  @try_replace(from, to, travel, Run.empty(), 0)
 }
 
 // Makes the change that `try_insert` describes.

@@ -54,6 +54,21 @@ pub fn Run.new(stop: Stop) -> Run {
   }
 }
 
+// The run that makes no difference when it's joined between two others.
+internal inline fn Run.empty() -> Run { Run.of_parts(0, 0, 0, Int.min_value(), Int.max_value()) }
+
+internal inline fn Run.of_parts(
+  duration: Span,
+  waiting: Span,
+  lateness: Span,
+  earliest_start: Int,
+  latest_start: Int,
+) -> Run {
+  require waiting <= duration, earliest_start <= latest_start
+
+  Run { duration, waiting, lateness, earliest_start, latest_start }
+}
+
 // Summarizes `stops` in order, where `legs[i]` is the travel time from stop i to the next.
 pub inline fn Run.of_stops(stops: [Stop], legs: [Span]) -> Run fails Overflow {
   require stops.size == legs.size + 1
@@ -143,7 +158,9 @@ inline fn Run.arriving_by(self, closes: Int, lead: Int) -> (Int, Span) fails Ove
   (@earliest_start, Int.of(i128(@earliest_start) + lead - closes) else fail Overflow {})
 }
 
-inline fn Run.nearest_start(self, time: Int) -> Int { time.clamp(@earliest_start, @latest_start) }
+internal inline fn Run.nearest_start(self, time: Int) -> Int {
+  time.clamp(@earliest_start, @latest_start)
+}
 
 // How far `time` is past `limit`, or 0 if it isn't.
 inline fn excess(time: Int, limit: Int) -> Span fails Overflow {

@@ -1,0 +1,33 @@
+// A route is summarized from both of its ends. On each side, summary 0 has just the stop at that
+// end, and each of the others has one more stop. So a change leaves the ones before it in place.
+
+import ./run { Overflow, Run }
+import ./stop { Span, Stop }
+
+pub type Side = beginnings | endings
+
+// The stop that summary `number` adds to the one before it, and the leg between them.
+pub inline fn Side.step(self, stops: [Stop], legs: [Span], number: Int) -> (Span, Stop) {
+  require stops.size == legs.size + 1, 1 <= number < stops.size
+
+  match self {
+    :beginnings => (legs[number - 1], stops[number])
+    :endings => (legs[legs.size - number], stops[legs.size - number])
+  }
+}
+
+pub inline fn Side.extend(self, run: Run, leg: Span, stop: Stop) -> Run fails Overflow {
+  match self {
+    :beginnings => run.join(leg, Run(stop))
+    :endings => Run(stop).join(leg, run)
+  }
+}
+
+pub fn Side.first(self, stops: [Stop]) -> Stop {
+  require stops.size > 0
+
+  match self {
+    :beginnings => stops[0]
+    :endings => stops[stops.size - 1]
+  }
+}
