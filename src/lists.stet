@@ -4,13 +4,19 @@
 pub inline fn splice<T: Plain>(edit list: List<T>, from: Int, to: Int, items: [T]) {
   require 0 <= from <= to <= list.size
 
-  end = from + items.size
-  rest = list.size - to
-  if end != to {
-    if end > to { list.grow_by(end - to, items[0]) }
-    list.copy_items(to, end, rest)
-    list.truncate(end + rest)
-  }
-
+  if items.is_empty() { return list.remove_range(from, to) }
+  move_tail(edit list, to, from + items.size, items[0])
   for i, item in items { list[from + i] = item }
+}
+
+// Grows or shrinks the list, so that the items from `from` on start at `to`. Any room that this
+// makes is left for the caller to fill.
+pub inline fn move_tail<T: Plain>(edit list: List<T>, from: Int, to: Size, filler: T) {
+  require 0 <= from <= list.size
+
+  if from == to { return }
+  count = list.size - from
+  list.grow_to(to + count, filler)
+  list.copy_items(from, to, count)
+  list.truncate(to + count)
 }

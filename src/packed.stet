@@ -69,12 +69,15 @@ pub inline fn Packed.unpack(self, side: Side) -> Run {
 
 // Fills `next` with the summaries that follow this one, where `legs[i]` joins `stops[i]` to those
 // that are nearer this side's end of the route. It returns how many could be packed.
+//
+// `next[fresh..]` must hold the summaries that ended at the same stops before the route changed.
 pub inline fn Packed.extend(
   self,
   side: Side,
   stops: [Stop],
   legs: [Span],
   edit next: [Packed],
+  fresh: Int,
 ) -> Int {
   require stops.size == next.size, legs.size == next.size
 
@@ -104,10 +107,41 @@ pub inline fn Packed.extend(
     lateness += added_lateness
     earliest = max(lowered, stop.opens) + lead(side, stop.duration, 0)
     latest = min(raised, stop.closes) + lead(side, stop.duration, 0)
-    next[done] = pack_parts(duration, waiting, lateness, earliest, latest) else return done
+    packed = pack_parts(duration, waiting, lateness, earliest, latest) else return done
+
+    // A window usually absorbs a change within a few stops, and the rest are visited as before.
+    former = copy next[done]
+    if earliest == former.earliest and latest == former.latest and done >= fresh {
+      return done + add_to_totals(
+        edit next[done..],
+        duration - former.duration,
+        waiting - former.waiting,
+        lateness - former.lateness,
+      )
+    }
+
+    next[done] = packed
   }
 
   next.size
+}
+
+type Difference = Int where -highest <= it <= highest
+
+// Returns how many of the summaries could still be packed.
+inline fn add_to_totals(
+  edit summaries: [Packed],
+  duration: Difference,
+  waiting: Difference,
+  lateness: Difference,
+) -> Int {
+  for done, edit packed in summaries {
+    (d, w, l) = (packed.duration + duration, packed.waiting + waiting, packed.lateness + lateness)
+    if not (0 <= w <= d <= highest and 0 <= l <= highest) { return done }
+    (packed.duration, packed.waiting, packed.lateness) = (i32(d), i32(w), i32(l))
+  }
+
+  summaries.size
 }
 
 // Joins a beginning, a run and an ending, with less work than two joins take.

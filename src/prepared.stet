@@ -1,6 +1,7 @@
 // The summaries on one side of a route: all of its beginnings, or all of its endings.
 
 import hint
+import ./lists { move_tail }
 import ./packed { Packed, pack }
 import ./run { Overflow, Run }
 import ./side { Side }
@@ -41,13 +42,21 @@ pub inline fn Prepared.packed_from_last(self, back: Size) -> Packed? {
   if back < @packed.size { @packed[@packed.size - 1 - back] } else { none }
 }
 
-// Keeps the first `kept` summaries, and works out the rest for these stops and legs.
-pub inline fn Prepared.update(edit self, side: Side, stops: [Stop], legs: [Span], kept: Int)
-    fails Overflow {
-  require stops.size == legs.size + 1, 1 <= kept <= min(@size(), stops.size)
+// Follows a change that put `added` stops after the first `kept`, perhaps in place of some others.
+pub inline fn Prepared.update(
+  edit self,
+  side: Side,
+  stops: [Stop],
+  legs: [Span],
+  kept: Int,
+  added: Size,
+) fails Overflow {
+  require stops.size == legs.size + 1, 1 <= kept <= stops.size - added <= @size()
 
   if kept > @wide.size {
-    @extend_packed(side, stops, legs, kept)
+    following = stops.size - kept - added
+    move_tail(edit @packed, @packed.size - following, kept + added - @wide.size, @packed[0])
+    @extend_packed(side, stops, legs, kept, added)
   } else {
     @packed.clear()
     @wide.truncate(kept)
@@ -77,7 +86,7 @@ inline fn Prepared.complete_side(edit self, side: Side, stops: [Stop], legs: [Sp
   while @size() < stops.size {
     (leg, stop) = side.step(stops, legs, @size())
     @push(side, side.extend(@run(side, @size() - 1), leg, stop))
-    if not @packed.is_empty() { @extend_packed(side, stops, legs, @size()) }
+    if not @packed.is_empty() { @extend_packed(side, stops, legs, @size(), stops.size) }
   }
 }
 
@@ -91,8 +100,16 @@ inline fn Prepared.push(edit self, side: Side, run: Run) {
   }
 }
 
-// Keeps the first `kept` summaries, and adds the next ones for as long as they can be packed.
-inline fn Prepared.extend_packed(edit self, side: Side, stops: [Stop], legs: [Span], kept: Int) {
+// Keeps the first `kept` summaries, and works out the next ones for as long as they can be packed.
+// The first `fresh` of those have no former summary to compare with.
+inline fn Prepared.extend_packed(
+  edit self,
+  side: Side,
+  stops: [Stop],
+  legs: [Span],
+  kept: Int,
+  fresh: Int,
+) {
   require stops.size == legs.size + 1, @wide.size < kept <= min(@size(), stops.size)
 
   start = kept - @wide.size
@@ -101,23 +118,35 @@ inline fn Prepared.extend_packed(edit self, side: Side, stops: [Stop], legs: [Sp
   @packed.grow_to(start + count, last)
   edit next = @packed[start..start + count]
   done = match side {
-    :beginnings => extend_beginning(last, stops[kept..], legs[kept - 1..], edit next)
-    :endings => extend_ending(last, stops[..count], legs[..count], edit next)
+    :beginnings => extend_beginning(last, stops[kept..], legs[kept - 1..], edit next, fresh)
+    :endings => extend_ending(last, stops[..count], legs[..count], edit next, fresh)
   }
 
   @packed.truncate(start + done)
 }
 
-fn extend_beginning(last: Packed, stops: [Stop], legs: [Span], edit next: [Packed]) -> Size {
+fn extend_beginning(
+  last: Packed,
+  stops: [Stop],
+  legs: [Span],
+  edit next: [Packed],
+  fresh: Int,
+) -> Size {
   require stops.size == next.size, legs.size == next.size
 
   hint.no_inline()
-  last.extend(:beginnings, stops, legs, edit next)
+  last.extend(:beginnings, stops, legs, edit next, fresh)
 }
 
-fn extend_ending(last: Packed, stops: [Stop], legs: [Span], edit next: [Packed]) -> Size {
+fn extend_ending(
+  last: Packed,
+  stops: [Stop],
+  legs: [Span],
+  edit next: [Packed],
+  fresh: Int,
+) -> Size {
   require stops.size == next.size, legs.size == next.size
 
   hint.no_inline()
-  last.extend(:endings, stops, legs, edit next)
+  last.extend(:endings, stops, legs, edit next, fresh)
 }

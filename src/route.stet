@@ -177,8 +177,8 @@ pub fn Route.replace(edit self, from: Int, to: Int, stops: [Stop], legs: [Span])
   kept_endings = @stops.size - to
   splice(edit @stops, from, to, stops)
   splice(edit @legs, from - 1, to, legs)
-  @beginnings.update(:beginnings, @stops, @legs, from)
-  @endings.update(:endings, @stops, @legs, kept_endings)
+  @beginnings.update(:beginnings, @stops, @legs, from, stops.size)
+  @endings.update(:endings, @stops, @legs, kept_endings, stops.size)
 }
 
 // The claims are written in terms of these definitions, which are never compiled.

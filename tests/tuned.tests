@@ -157,6 +157,8 @@ test "generated routes change as the plain ones do" (seed: u32, size: u8) {
   compare_changes(seed, 2 + Int(size), 6)
 }
 
+test "a total may outgrow 32 bits just as a window absorbs a change" { compare_changes(2, 71, 6) }
+
 test "short routes change as the plain ones do" {
   set_time_limit(120s)
   for seed in 0..600 { compare_changes(seed, 2 + seed % 40, 12) }
