@@ -10,20 +10,21 @@ import ./stop { Span, Stop }
 const lowest = Int(i32.min_value())
 const highest = Int(i32.max_value())
 
-type ShortSpan = i32 where it >= 0
-
-pub type Packed {
-  duration: ShortSpan,
-  waiting: ShortSpan,
-  lateness: ShortSpan,
-
-  // The recommended times at the end where it's joined: when a beginning finishes, or when an
-  // ending starts.
-  earliest: i32,
-  latest: i32,
-} where waiting <= duration and earliest <= latest
+// The spans are side by side so that one vector instruction can change them all. None of them is
+// more than `highest`.
+pub type Packed { spans: [u32; 4], earliest: i32 }
 
 pub Packed is Equal
+
+// The time that's spent on visits and travel.
+inline fn Packed.busy(self) -> Span { @spans[0] }
+inline fn Packed.waiting(self) -> Span { @spans[1] }
+inline fn Packed.lateness(self) -> Span { @spans[2] }
+inline fn Packed.duration(self) -> Span { @busy() + @waiting() }
+
+// The recommended times at the end where it's joined are from `earliest` to `slack` after that.
+// They're when a beginning finishes, or when an ending starts.
+inline fn Packed.slack(self) -> Span { @spans[3] }
 
 // How long after its start a summary on this side is joined.
 inline fn lead(side: Side, duration: Span, lateness: Span) -> Int {
@@ -34,37 +35,28 @@ inline fn lead(side: Side, duration: Span, lateness: Span) -> Int {
 }
 
 pub inline fn pack(side: Side, run: Run) -> Packed? {
-  shift = lead(side, run.duration, run.lateness)
-  earliest = try run.earliest_start.checked_add(shift)
-  latest = try run.latest_start.checked_add(shift)
-  pack_parts(run.duration, run.waiting, run.lateness, earliest, latest)
+  slack = try run.latest_start.checked_sub(run.earliest_start)
+  earliest = try run.earliest_start.checked_add(lead(side, run.duration, run.lateness))
+  pack_parts(run.duration - run.waiting, run.waiting, run.lateness, slack, earliest)
 }
 
 inline fn pack_parts(
-  duration: Span,
+  busy: Span,
   waiting: Span,
   lateness: Span,
+  slack: Span,
   earliest: Int,
-  latest: Int,
 ) -> Packed? {
-  require waiting <= duration, earliest <= latest
-
-  if duration > highest or lateness > highest or earliest < lowest or latest > highest {
-    return none
-  }
-
+  if (busy | waiting | lateness | slack) > highest { return none }
   Packed {
-    duration: i32(duration),
-    waiting: i32(waiting),
-    lateness: i32(lateness),
-    earliest: i32(earliest),
-    latest: i32(latest),
+    spans: [u32(busy), u32(waiting), u32(lateness), u32(slack)],
+    earliest: try i32.of(earliest),
   }
 }
 
 pub inline fn Packed.unpack(self, side: Side) -> Run {
-  shift = lead(side, @duration, @lateness)
-  Run.of_parts(@duration, @waiting, @lateness, @earliest - shift, @latest - shift)
+  start = @earliest - lead(side, @duration(), @lateness())
+  Run.of_parts(@duration(), @waiting(), @lateness(), start, start + @slack())
 }
 
 // Fills `next` with the summaries that follow this one, where `legs[i]` joins `stops[i]` to those
@@ -81,11 +73,11 @@ pub inline fn Packed.extend(
 ) -> Int {
   require stops.size == next.size, legs.size == next.size
 
-  var duration = Int(@duration), waiting = Int(@waiting), lateness = Int(@lateness)
-  var earliest = Int(@earliest), latest = Int(@latest)
+  var busy = @busy(), waiting = @waiting(), lateness = @lateness()
+  var earliest = Int(@earliest), latest = Int(@earliest) + @slack()
   for done in 0..next.size {
-    invariant 0 <= waiting <= duration <= highest and 0 <= lateness <= highest
-    invariant lowest <= earliest <= latest <= highest
+    invariant 0 <= busy < 1 << 32 and 0 <= waiting < 1 << 32 and 0 <= lateness < 1 << 32
+    invariant lowest <= earliest <= latest < 1 << 33
 
     at = if side is :beginnings { done } else { next.size - 1 - done }
     (leg, stop) = (legs[at], stops[at])
@@ -102,22 +94,18 @@ pub inline fn Packed.extend(
       :endings => (low - lowered, raised - high)
     }
 
-    duration += leg + stop.duration + added_waiting
+    busy += leg + stop.duration
     waiting += added_waiting
     lateness += added_lateness
     earliest = max(lowered, stop.opens) + lead(side, stop.duration, 0)
     latest = min(raised, stop.closes) + lead(side, stop.duration, 0)
-    packed = pack_parts(duration, waiting, lateness, earliest, latest) else return done
+    packed = pack_parts(busy, waiting, lateness, latest - earliest, earliest) else return done
 
     // A window usually absorbs a change within a few stops, and the rest are visited as before.
-    former = copy next[done]
-    if earliest == former.earliest and latest == former.latest and done >= fresh {
-      return done + add_to_totals(
-        edit next[done..],
-        duration - former.duration,
-        waiting - former.waiting,
-        lateness - former.lateness,
-      )
+    if packed.earliest == next[done].earliest
+        and packed.slack() == next[done].slack()
+        and done >= fresh {
+      return if follow_first(edit next[done..], packed) { next.size } else { done }
     }
 
     next[done] = packed
@@ -126,22 +114,25 @@ pub inline fn Packed.extend(
   next.size
 }
 
-type Difference = Int where -highest <= it <= highest
+// Changes all the summaries' spans by the amounts that turn the first one's into those of `first`.
+// It returns false if any no longer fits, and the summaries then have to be worked out again.
+simd fn follow_first(edit summaries: [Packed], first: Packed) -> Bool {
+  require summaries.size > 0
 
-// Returns how many of the summaries could still be packed.
-inline fn add_to_totals(
-  edit summaries: [Packed],
-  duration: Difference,
-  waiting: Difference,
-  lateness: Difference,
-) -> Int {
-  for done, edit packed in summaries {
-    (d, w, l) = (packed.duration + duration, packed.waiting + waiting, packed.lateness + lateness)
-    if not (0 <= w <= d <= highest and 0 <= l <= highest) { return done }
-    (packed.duration, packed.waiting, packed.lateness) = (i32(d), i32(w), i32(l))
+  // A span that ends up below 0 or above `highest` has its top bit set, so one test finds both.
+  var change = first.spans, seen = [u32(0); 4]
+  for k in 0..4 { change[k] -%= summaries[0].spans[k] }
+  for edit packed in summaries {
+    var spans = packed.spans
+    for k in 0..4 {
+      spans[k] +%= change[k]
+      seen[k] |= spans[k]
+    }
+
+    packed.spans = spans
   }
 
-  summaries.size
+  (seen[0] | seen[1] | seen[2] | seen[3]) <= highest
 }
 
 // Joins a beginning, a run and an ending, with less work than two joins take.
@@ -155,19 +146,21 @@ pub inline fn join_through(
   if not is_moderate(travel_in, run, travel_out) { return none }
 
   // Each of the three has a range of times at which it would have the run start.
-  (arrives_from, arrives_by) = (before.earliest + travel_in, before.latest + travel_in)
+  arrives_from = before.earliest + travel_in
+  arrives_by = arrives_from + before.slack()
   onward = run.duration - run.lateness + travel_out
-  (suits_from, suits_by) = (after.earliest - onward, after.latest - onward)
+  suits_from = after.earliest - onward
+  suits_by = suits_from + after.slack()
 
   // The widest gap between two of those ranges is waited out, or won back.
   waiting = max(max(run.earliest_start, suits_from) - min(arrives_by, run.latest_start), 0)
   lateness = max(max(arrives_from, run.earliest_start) - min(run.latest_start, suits_by), 0)
 
-  to_run = lead(:beginnings, before.duration, before.lateness) + travel_in
+  to_run = lead(:beginnings, before.duration(), before.lateness()) + travel_in
   Run.of_parts(
-    before.duration + travel_in + run.duration + travel_out + after.duration + waiting,
-    before.waiting + run.waiting + after.waiting + waiting,
-    before.lateness + run.lateness + after.lateness + lateness,
+    before.duration() + travel_in + run.duration + travel_out + after.duration() + waiting,
+    before.waiting() + run.waiting + after.waiting() + waiting,
+    before.lateness() + run.lateness + after.lateness() + lateness,
     run.nearest_start(suits_from).clamp(arrives_from, arrives_by) - to_run,
     run.nearest_start(suits_by).clamp(arrives_from, arrives_by) - to_run,
   )
