@@ -153,16 +153,18 @@ pub inline fn join_through(
   suits_by = suits_from + after.slack()
 
   // The widest gap between two of those ranges is waited out, or won back.
-  waiting = max(max(run.earliest_start, suits_from) - min(arrives_by, run.latest_start), 0)
-  lateness = max(max(arrives_from, run.earliest_start) - min(run.latest_start, suits_by), 0)
+  wanted_from = max(run.earliest_start, suits_from)
+  wanted_by = min(run.latest_start, suits_by)
+  waiting = max(wanted_from - min(arrives_by, run.latest_start), 0)
+  lateness = max(max(arrives_from, run.earliest_start) - wanted_by, 0)
 
   to_run = lead(:beginnings, before.duration(), before.lateness()) + travel_in
   Run.of_parts(
     before.duration() + travel_in + run.duration + travel_out + after.duration() + waiting,
     before.waiting() + run.waiting + after.waiting() + waiting,
     before.lateness() + run.lateness + after.lateness() + lateness,
-    run.nearest_start(suits_from).clamp(arrives_from, arrives_by) - to_run,
-    run.nearest_start(suits_by).clamp(arrives_from, arrives_by) - to_run,
+    max(wanted_from - waiting, arrives_from) - to_run,
+    min(wanted_by + lateness, arrives_by) - to_run,
   )
 }
 

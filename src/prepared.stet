@@ -28,7 +28,10 @@ pub inline fn Prepared.size(self) -> Int { @wide.size + @packed.size }
 pub inline fn Prepared.run(self, side: Side, number: Int) -> Run {
   require 0 <= number < @size()
 
-  if number < @wide.size { @wide[number] } else { @packed[number - @wide.size].unpack(side) }
+  if number >= @wide.size { return @packed[number - @wide.size].unpack(side) }
+
+  hint.cold_path()
+  @wide[number]
 }
 
 pub inline fn Prepared.packed_at(self, number: Int) -> Packed? {
