@@ -17,3 +17,4 @@
 ## Other rules
 
 - Times may be negative, and durations and travel times may be 0.
+- Two routes are equal exactly when their stops and legs are, whatever changes led to them, so a route can be a key in a Map or a Set.

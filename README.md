@@ -58,7 +58,20 @@ A run starts on arrival at its first stop, and ends when its last stop is done. 
 | `try_replace(from, to, travel_in, run, travel_out)` | The run with another run in place of `stops[from..to]`. |
 | `insert(…)`, `remove(…)`, `replace(from, to, stops, legs)` | These make the change. For `replace`, `legs` has the travel into, between and out of the new stops. |
 
-Preparing or changing a route takes time in proportion to its size, as does `Run.of_stops`. The rest take constant time. On one x86-64 machine, bench/main.stet measured about 5 ns to try an insertion, on routes from a hundred stops to a million.
+## Speed
+
+Preparing or changing a route takes time in proportion to its size, as does `Run.of_stops`. The rest take constant time. A change is made in place, and only joins stops again until a window has absorbed it.
+
+A route is fastest and smallest, at 72 bytes a stop, when its times and totals fit in 32 bits. Larger ones give the same exact answers more slowly, as do stretches at either end of a route that have no opening time or no closing time.
+
+These were measured on one x86-64 machine. The searches include the planner's own work.
+
+| Benchmark | Load | Time |
+|-|-|-|
+| bench/search.stet | A million steps on rounds of 40 stops, each with 150 trials and two changes | 1.4 s |
+| bench/search.stet | 10,000 steps on a round of 10,000 stops, each with 150 trials and one change | 0.09 s |
+| bench/search.stet `milliseconds` | The same two, with times that need 64 bits | 2.3 s and 0.5 s |
+| bench/main.stet | Trying an insertion and reading its whole summary, on a hundred stops or a million | 4.4 ns |
 
 ## Failures
 
@@ -75,7 +88,15 @@ These hold for all inputs. proved.stet has the laws, and src/replay.stet says wh
 - Any start in the recommended range achieves the reported duration, waiting and lateness. No start improves on any of them, and one outside the range is worse in at least one. For a start that misses a window, this counts time as won back, as above.
 - No choice of times for the visits needs less time won back than the reported lateness.
 - `starting_at` gives what a replay of the stops would.
-- A route's beginnings, endings and trials are the true summaries of the stops that they describe. A change leaves just the stops and legs that were asked for, or fails and changes nothing.
-- `Overflow` is reported only when the answer doesn't fit, and nothing panics, apart from the caller's mistakes above.
+- `try_replace` gives the true summary of the changed route, provided that the route's prepared beginning and ending are right.
+- A change that returns leaves just the stops and legs that were asked for, and one that fails changes nothing.
+- `join`, `Run.of_stops` and `starting_at` report `Overflow` only when the answer doesn't fit.
+- No sum or index panics, apart from the caller's mistakes above.
+
+These are only tested, by the `tested` claims in src/route.stet and against the plain version in tests/plain.tests:
+
+- A route's beginnings and endings, and so its trials, are the true summaries of the stops that they describe, however it has been changed.
+- Preparing, trying and changing a route report `Overflow` only when the answer doesn't fit.
+- The one explicit panic, in `Route.replace`, is never reached.
 
 The tests also compare summaries with a model that tries every start. Speed is only measured, and the demo is only tested.

@@ -143,6 +143,13 @@ pub inline fn join_through(
   travel_out: Span,
   after: Packed,
 ) -> Run? {
+  claim if result is some(joined) {
+    joined.exact() == before.unpack(:beginnings)
+      .exact()
+      .then(travel_in, run.exact())
+      .then(travel_out, after.unpack(:endings).exact())
+  }
+
   if not is_moderate(travel_in, run, travel_out) { return none }
 
   // Each of the three has a range of times at which it would have the run start.

@@ -36,7 +36,7 @@ pub Route is Equal
 pub fn Route.new(take stops: List<Stop>, take legs: List<Span>) -> Route fails Overflow {
   require stops.size == legs.size + 1
   tested claim fails == not summary_of(old stops, old legs).fits()
-  tested claim if succeeds { result.stops == old stops and result.legs == old legs }
+  claim if succeeds { result.stops == old stops and result.legs == old legs }
 
   beginnings = Prepared(:beginnings, stops, legs)
   endings = Prepared(:endings, stops, legs)
@@ -142,7 +142,7 @@ pub fn Route.insert(edit self, at: Int, travel_in: Span, stop: Stop, travel_out:
   spec legs = (old self).legs_with(at, at, [travel_in, travel_out])
 
   tested claim fails == not summary_of(stops, legs).fits()
-  tested claim if succeeds { @stops == stops and @legs == legs } else { self == old self }
+  claim if succeeds { @stops == stops and @legs == legs } else { self == old self }
 
   @replace(at, at, [stop], [travel_in, travel_out])
 }
@@ -154,7 +154,7 @@ pub fn Route.remove(edit self, from: Int, to: Int, travel: Span) fails Overflow 
   spec legs = (old self).legs_with(from, to, [travel])
 
   tested claim fails == not summary_of(stops, legs).fits()
-  tested claim if succeeds { @stops == stops and @legs == legs } else { self == old self }
+  claim if succeeds { @stops == stops and @legs == legs } else { self == old self }
 
   @replace(from, to, [], [travel])
 }
@@ -167,9 +167,9 @@ pub fn Route.replace(edit self, from: Int, to: Int, stops: [Stop], legs: [Span])
   spec new_legs = (old self).legs_with(from, to, legs)
 
   tested claim fails == not summary_of(new_stops, new_legs).fits()
-  tested claim if succeeds { @stops == new_stops and @legs == new_legs } else { self == old self }
+  claim if succeeds { @stops == new_stops and @legs == new_legs } else { self == old self }
 
-  // Every beginning and ending fits if the whole route does, so nothing fails after this.
+  // The changed route is summarized first, so that a failure changes nothing.
   var run = @beginning(from)
   for i, stop in stops { run = run.join(legs[i], Run(stop)) }
   _ = run.join(legs[stops.size], @ending(to))
@@ -177,8 +177,12 @@ pub fn Route.replace(edit self, from: Int, to: Int, stops: [Stop], legs: [Span])
   kept_endings = @stops.size - to
   splice(edit @stops, from, to, stops)
   splice(edit @legs, from - 1, to, legs)
-  @beginnings.update(:beginnings, @stops, @legs, from, stops.size)
-  @endings.update(:endings, @stops, @legs, kept_endings, stops.size)
+  {
+    @beginnings.update(:beginnings, @stops, @legs, from, stops.size)
+    @endings.update(:endings, @stops, @legs, kept_endings, stops.size)
+  } catch _ {
+    panic("every beginning and ending fits if the whole route does")
+  }
 }
 
 // The claims are written in terms of these definitions, which are never compiled.

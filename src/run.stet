@@ -114,8 +114,8 @@ pub fn Run.starting_at(self, start: Int) -> Outcome fails Overflow {
 pub inline fn Run.join(self, travel: Span, next: Run) -> Run fails Overflow {
   spec joined = @exact().then(travel, next.exact())
 
-  tested claim fails == not joined.fits()
-  tested claim if succeeds { result.exact() == joined }
+  claim fails == not joined.fits()
+  claim if succeeds { result.exact() == joined }
   claim never allocates
 
   // After a recommended start, the clock moves on by `lead` before the next run is reached.
@@ -158,9 +158,7 @@ inline fn Run.arriving_by(self, closes: Int, lead: Int) -> (Int, Span) fails Ove
   (@earliest_start, Int.of(i128(@earliest_start) + lead - closes) else fail Overflow {})
 }
 
-internal inline fn Run.nearest_start(self, time: Int) -> Int {
-  time.clamp(@earliest_start, @latest_start)
-}
+inline fn Run.nearest_start(self, time: Int) -> Int { time.clamp(@earliest_start, @latest_start) }
 
 // How far `time` is past `limit`, or 0 if it isn't.
 inline fn excess(time: Int, limit: Int) -> Span fails Overflow {
