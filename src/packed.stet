@@ -76,6 +76,7 @@ pub inline fn Packed.extend(
   var busy = @busy(), waiting = @waiting(), lateness = @lateness()
   var earliest = Int(@earliest), latest = Int(@earliest) + @slack()
   for done in 0..next.size {
+    // These bounds are why none of the sums below can overflow.
     invariant 0 <= busy < 1 << 32 and 0 <= waiting < 1 << 32 and 0 <= lateness < 1 << 32
     invariant lowest <= earliest <= latest < 1 << 33
 

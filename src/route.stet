@@ -77,7 +77,6 @@ pub inline fn Route.try_insert(self, at: Int, travel_in: Span, stop: Stop, trave
   tested claim if succeeds { result.summarizes(stops, legs) }
   claim never allocates
 
-  proof replacement_splits(self, at, at, travel_in, [stop], [], travel_out)
   @try_replace(at, at, travel_in, Run(stop), travel_out)
 }
 
@@ -130,7 +129,6 @@ pub inline fn Route.try_remove(self, from: Int, to: Int, travel: Span) -> Run fa
   tested claim if succeeds { result.summarizes(stops, legs) }
   claim never allocates
 
-  proof summary_splits(stops, legs, from - 1)
   @try_replace(from, to, travel, Run.empty(), 0)
 }
 
