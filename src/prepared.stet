@@ -1,6 +1,5 @@
 // The summaries on one side of a route: all of its beginnings, or all of its endings.
 
-import hint
 import ./lists { move_tail }
 import ./packed { Packed, pack }
 import ./run { Overflow, Run }
@@ -30,7 +29,6 @@ pub inline fn Prepared.run(self, side: Side, number: Int) -> Run {
 
   if number >= @wide.size { return @packed[number - @wide.size].unpack(side) }
 
-  hint.cold_path()
   @wide[number]
 }
 
@@ -74,7 +72,6 @@ fn Prepared.complete(edit self, side: Side, stops: [Stop], legs: [Span]) fails O
   require stops.size == legs.size + 1
 
   // Each side gets its own copy of the loops.
-  hint.no_inline()
   match side {
     :beginnings => @complete_side(:beginnings, stops, legs)
     :endings => @complete_side(:endings, stops, legs)
@@ -137,7 +134,6 @@ fn extend_beginning(
 ) -> Size {
   require stops.size == next.size, legs.size == next.size
 
-  hint.no_inline()
   last.extend(:beginnings, stops, legs, edit next, fresh)
 }
 
@@ -150,6 +146,5 @@ fn extend_ending(
 ) -> Size {
   require stops.size == next.size, legs.size == next.size
 
-  hint.no_inline()
   last.extend(:endings, stops, legs, edit next, fresh)
 }

@@ -1,7 +1,6 @@
 // A sequence of stops with every beginning and ending summarized ahead of time, so that a change
 // can be tried in constant time.
 
-import hint
 import ./exact { summary_of, summary_splits }
 import ./lists { splice }
 import ./packed { join_through }
@@ -99,11 +98,10 @@ pub inline fn Route.try_replace(
     return joined
   }
 
-  hint.cold_path()
   @try_replace_unpacked(from, to, travel_in, run, travel_out)
 }
 
-// This is kept out of the callers' loops, where it would take up registers.
+// This isn't `inline`, since it would take up registers in the callers' loops.
 fn Route.try_replace_unpacked(
   self,
   from: Int,
@@ -114,7 +112,6 @@ fn Route.try_replace_unpacked(
 ) -> Run fails Overflow {
   require 1 <= from <= to < @stops.size
 
-  hint.no_inline()
   @beginning(from).join(travel_in, run).join(travel_out, @ending(to))
 }
 

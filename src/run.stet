@@ -1,7 +1,6 @@
 // The summary of a sequence of stops, and the join of two such summaries. This is the time window
 // concatenation of Vidal, Crainic, Gendreau and Prins (2013), who call lateness "time warp".
 
-import hint
 import ./exact { Summary, summary_of, summary_of_stop, summary_splits }
 import ./replay { Trip }
 import ./stop { Span, Stop }
@@ -142,7 +141,6 @@ inline fn Run.arriving_from(self, opens: Int, lead: Int) -> (Int, Span) fails Ov
     return (@nearest_start(ideal), excess(ideal, @latest_start))
   }
 
-  hint.cold_path()
   if lead > 0 { return (@earliest_start, 0) }
   (@latest_start, Int.of(i128(opens) - lead - @latest_start) else fail Overflow {})
 }
@@ -153,7 +151,6 @@ inline fn Run.arriving_by(self, closes: Int, lead: Int) -> (Int, Span) fails Ove
     return (@nearest_start(ideal), excess(@earliest_start, ideal))
   }
 
-  hint.cold_path()
   if lead < 0 { return (@latest_start, 0) }
   (@earliest_start, Int.of(i128(@earliest_start) + lead - closes) else fail Overflow {})
 }
