@@ -3,6 +3,7 @@
 // Puts `items` in place of `list[from..to]`.
 pub inline fn splice<T: Plain>(edit list: List<T>, from: Int, to: Int, items: [T]) {
   require 0 <= from <= to <= list.size
+  claim identical(list, (old list)[..from] + items + (old list)[to..])
 
   if items.is_empty() { return list.remove_range(from, to) }
   move_tail(edit list, to, from + items.size, items[0])
@@ -13,6 +14,9 @@ pub inline fn splice<T: Plain>(edit list: List<T>, from: Int, to: Int, items: [T
 // makes is left for the caller to fill.
 pub inline fn move_tail<T: Plain>(edit list: List<T>, from: Int, to: Size, filler: T) {
   require 0 <= from <= list.size
+  claim list.size == to + (old list).size - from
+  claim identical(list[..min(from, to)], (old list)[..min(from, to)])
+  claim identical(list[to..], (old list)[from..])
 
   if from == to { return }
   count = list.size - from
