@@ -3,6 +3,7 @@
 //
 // Each function here gives up if a number is too large for it, and its caller then uses Runs.
 
+import ./exact { Summary }
 import ./run { Run }
 import ./side { Side }
 import ./stop { Span, Stop }
@@ -35,6 +36,9 @@ inline fn lead(side: Side, duration: Span, lateness: Span) -> Int {
 }
 
 pub inline fn pack(side: Side, run: Run) -> Packed? {
+  claim (result is not none) == can_pack(side, run.exact())
+  claim if result is some(packed) { packed.is_valid() and packed.exact(side) == run.exact() }
+
   slack = try run.latest_start.checked_sub(run.earliest_start)
   earliest = try run.earliest_start.checked_add(lead(side, run.duration, run.lateness))
   pack_parts(run.duration - run.waiting, run.waiting, run.lateness, slack, earliest)
@@ -55,6 +59,8 @@ inline fn pack_parts(
 }
 
 pub inline fn Packed.unpack(self, side: Side) -> Run {
+  claim result.exact() == @exact(side)
+
   start = @earliest - lead(side, @duration(), @lateness())
   Run.of_parts(@duration(), @waiting(), @lateness(), start, start + @slack())
 }
@@ -119,15 +125,44 @@ pub inline fn Packed.extend(
 // It returns false if any no longer fits, and the summaries then have to be worked out again.
 simd fn follow_first(edit summaries: [Packed], first: Packed) -> Bool {
   require summaries.size > 0
+  proved require first.is_valid(), every packed in summaries { packed.is_valid() }
+  spec before = old summaries
+
+  claim if result {
+    every i, packed in summaries { packed.is_shifted(before[i], before[0], first) }
+  }
 
   // A span that ends up below 0 or above `highest` has its top bit set, so one test finds both.
   var change = first.spans, seen = [u32(0); 4]
   for k in 0..4 { change[k] -%= summaries[0].spans[k] }
-  for edit packed in summaries {
+  prove every k in 0..4 { change[k] == first.spans[k] -% before[0].spans[k] }
+
+  for at, edit packed in summaries {
+    invariant every i in at..summaries.size { summaries[i] == before[i] }
+    invariant if are_small(seen) {
+      every i in 0..at { summaries[i].is_shifted(before[i], before[0], first) }
+    }
+
+    spec seen_before = seen
     var spans = packed.spans
     for k in 0..4 {
+      invariant every j in 0..4 {
+        if j < k {
+          spans[j] == packed.spans[j] +% change[j] and seen[j] == seen_before[j] | spans[j]
+        } else {
+          spans[j] == packed.spans[j] and seen[j] == seen_before[j]
+        }
+      }
+
       spans[k] +%= change[k]
       seen[k] |= spans[k]
+    }
+
+    prove if are_small(seen) { are_small(seen_before) and are_small(spans) }
+    prove every k in 0..4 {
+      if spans[k] <= highest {
+        spans[k] - packed.spans[k] == first.spans[k] - before[0].spans[k]
+      }
     }
 
     packed.spans = spans
@@ -183,4 +218,35 @@ inline fn is_moderate(travel_in: Span, run: Run, travel_out: Span) -> Bool {
     & (run.latest_start >= lowest)
   longest = if fits { highest } else { -1 }
   travel_in <= longest and travel_out <= longest
+}
+
+// The claims are written in terms of these definitions, which are never compiled.
+
+pub spec fn Packed.is_valid(self) -> Bool { are_small(@spans) }
+
+spec fn are_small(spans: [u32; 4]) -> Bool {
+  spans[0] <= highest and spans[1] <= highest and spans[2] <= highest and spans[3] <= highest
+}
+
+pub spec fn Packed.exact(self, side: Side) -> Summary {
+  (duration, lateness) = (@spans[0] + @spans[1], @spans[2])
+  earliest = if side is :beginnings { @earliest - (duration - lateness) } else { @earliest }
+  Summary { duration, waiting: @spans[1], lateness, earliest, latest: earliest + @spans[3] }
+}
+
+pub spec fn can_pack(side: Side, summary: Summary) -> Bool {
+  Summary { duration, waiting, lateness, earliest, latest } = summary
+  joined_at = if side is :beginnings { earliest + duration - lateness } else { earliest }
+  max(max(duration - waiting, waiting), max(lateness, latest - earliest)) <= highest
+    and lowest <= joined_at <= highest
+}
+
+// Whether it's valid, and its spans differ from `former`'s just as `to`'s differ from `from`'s.
+spec fn Packed.is_shifted(self, former: Packed, from: Packed, to: Packed) -> Bool {
+  @is_valid()
+    and @earliest == former.earliest
+    and @spans[0] - former.spans[0] == to.spans[0] - from.spans[0]
+    and @spans[1] - former.spans[1] == to.spans[1] - from.spans[1]
+    and @spans[2] - former.spans[2] == to.spans[2] - from.spans[2]
+    and @spans[3] - former.spans[3] == to.spans[3] - from.spans[3]
 }
