@@ -78,6 +78,9 @@ pub inline fn Packed.extend(
   fresh: Int,
 ) -> Int {
   require stops.size == next.size, legs.size == next.size
+  proved require @is_valid(), are_reusable(side, stops, legs, next, fresh)
+  claim 0 <= result <= next.size
+  claim @is_extended_by(side, stops, legs, next[..result])
 
   var busy = @busy(), waiting = @waiting(), lateness = @lateness()
   var earliest = Int(@earliest), latest = Int(@earliest) + @slack()
@@ -85,6 +88,13 @@ pub inline fn Packed.extend(
     // These bounds are why none of the sums below can overflow.
     invariant 0 <= busy < 1 << 32 and 0 <= waiting < 1 << 32 and 0 <= lateness < 1 << 32
     invariant lowest <= earliest <= latest < 1 << 33
+
+    spec last = if done == 0 { self } else { next[done - 1] }
+
+    invariant busy == last.spans[0] and waiting == last.spans[1] and lateness == last.spans[2]
+    invariant earliest == last.earliest and latest == last.earliest + last.spans[3]
+    invariant @is_extended_by(side, stops, legs, next[..done])
+    invariant every i in done..next.size { next[i] == (old next)[i] }
 
     at = if side is :beginnings { done } else { next.size - 1 - done }
     (leg, stop) = (legs[at], stops[at])
@@ -107,6 +117,7 @@ pub inline fn Packed.extend(
     earliest = max(lowered, stop.opens) + lead(side, stop.duration, 0)
     latest = min(raised, stop.closes) + lead(side, stop.duration, 0)
     packed = pack_parts(busy, waiting, lateness, latest - earliest, earliest) else return done
+    prove packed.extends(last, side, stops, legs, done)
 
     // A window usually absorbs a change within a few stops, and the rest are visited as before.
     if packed.earliest == next[done].earliest
@@ -222,6 +233,7 @@ inline fn is_moderate(travel_in: Span, run: Run, travel_out: Span) -> Bool {
 
 // The claims are written in terms of these definitions, which are never compiled.
 
+// Only `follow_first` leaves summaries that aren't, and it says when it has.
 pub spec fn Packed.is_valid(self) -> Bool { are_small(@spans) }
 
 spec fn are_small(spans: [u32; 4]) -> Bool {
@@ -234,6 +246,7 @@ pub spec fn Packed.exact(self, side: Side) -> Summary {
   Summary { duration, waiting: @spans[1], lateness, earliest, latest: earliest + @spans[3] }
 }
 
+// Whether a valid Packed can hold it.
 pub spec fn can_pack(side: Side, summary: Summary) -> Bool {
   Summary { duration, waiting, lateness, earliest, latest } = summary
   joined_at = if side is :beginnings { earliest + duration - lateness } else { earliest }
@@ -249,4 +262,49 @@ spec fn Packed.is_shifted(self, former: Packed, from: Packed, to: Packed) -> Boo
     and @spans[1] - former.spans[1] == to.spans[1] - from.spans[1]
     and @spans[2] - former.spans[2] == to.spans[2] - from.spans[2]
     and @spans[3] - former.spans[3] == to.spans[3] - from.spans[3]
+}
+
+// Whether it's valid, and is `before` with the stop that's `number` in from this side.
+pub spec fn Packed.extends(
+  self,
+  before: Packed,
+  side: Side,
+  stops: [Stop],
+  legs: [Span],
+  number: Int,
+) -> Bool {
+  require 0 <= number < stops.size, legs.size == stops.size
+
+  at = side.index(stops.size, number)
+  @is_valid() and @exact(side) == side.extended(before.exact(side), legs[at], stops[at])
+}
+
+// Whether each of `next` adds its stop to the summary before it, starting from this one.
+pub spec fn Packed.is_extended_by(
+  self,
+  side: Side,
+  stops: [Stop],
+  legs: [Span],
+  next: [Packed],
+) -> Bool {
+  require next.size <= stops.size, legs.size == stops.size
+
+  every i in 0..next.size {
+    next[i].extends(if i == 0 { self } else { next[i - 1] }, side, stops, legs, i)
+  }
+}
+
+// Whether `next[fresh..]` are right relative to one another, whatever came before them.
+pub spec fn are_reusable(
+  side: Side,
+  stops: [Stop],
+  legs: [Span],
+  next: [Packed],
+  fresh: Int,
+) -> Bool {
+  require next.size == stops.size, legs.size == stops.size
+
+  fresh >= 0
+    and (fresh >= next.size or next[fresh].is_valid())
+    and every i in fresh + 1..next.size { next[i].extends(next[i - 1], side, stops, legs, i) }
 }

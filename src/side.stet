@@ -1,6 +1,7 @@
 // A route is summarized from both of its ends. On each side, summary 0 has just the stop at that
 // end, and each of the others has one more stop. So a change leaves the ones before it in place.
 
+import ./exact { Summary, summary_of_stop }
 import ./run { Overflow, Run }
 import ./stop { Span, Stop }
 
@@ -29,5 +30,23 @@ pub fn Side.first(self, stops: [Stop]) -> Stop {
   match self {
     :beginnings => stops[0]
     :endings => stops[stops.size - 1]
+  }
+}
+
+// The claims are written in terms of these definitions, which are never compiled.
+
+// A summary with one more stop, at the end that's away from this side.
+pub spec fn Side.extended(self, summary: Summary, leg: Int, stop: Stop) -> Summary {
+  match self {
+    :beginnings => summary.then(leg, summary_of_stop(stop))
+    :endings => summary_of_stop(stop).then(leg, summary)
+  }
+}
+
+// The index of the item that's `number` in from this side, in a list of `size`.
+pub spec fn Side.index(self, size: Int, number: Int) -> Int {
+  match self {
+    :beginnings => number
+    :endings => size - 1 - number
   }
 }
