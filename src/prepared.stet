@@ -6,6 +6,10 @@ import ./run { Overflow, Run }
 import ./side { Side }
 import ./stop { Span, Stop }
 
+// The packed loop is given room for this many missing summaries at a time. It may give up at any
+// stop, so making room for all the rest each time could take quadratic time.
+const batch_size = 128
+
 // `wide` has the summaries up to the last one that can't be packed, and `packed` has the rest. So
 // `wide` is usually empty, or has just a depot whose window has no limit.
 //
@@ -57,7 +61,7 @@ pub inline fn Prepared.update(
   if kept > @wide.size {
     following = stops.size - kept - added
     move_tail(edit @packed, @packed.size - following, kept + added - @wide.size, @packed[0])
-    @extend_packed(side, stops, legs, kept, added)
+    @extend_packed(side, stops, legs, kept, stops.size, added)
   } else {
     @packed.clear()
     @wide.truncate(kept)
@@ -86,7 +90,10 @@ inline fn Prepared.complete_side(edit self, side: Side, stops: [Stop], legs: [Sp
   while @size() < stops.size {
     (leg, stop) = side.step(stops, legs, @size())
     @push(side, side.extend(@run(side, @size() - 1), leg, stop))
-    if not @packed.is_empty() { @extend_packed(side, stops, legs, @size(), stops.size) }
+    if @packed.is_empty() { continue }
+
+    @packed.reserve(stops.size - @size())
+    @extend_packed(side, stops, legs, @size(), min(@size() + batch_size, stops.size), batch_size)
   }
 }
 
@@ -100,26 +107,32 @@ inline fn Prepared.push(edit self, side: Side, run: Run) {
   }
 }
 
-// Keeps the first `kept` summaries, and works out the next ones for as long as they can be packed.
-// The first `fresh` of those have no former summary to compare with.
+// Keeps the first `kept` summaries, and works out the next ones for as long as they can be packed,
+// until there are `wanted`. The first `fresh` of those have no former summary to compare with.
 inline fn Prepared.extend_packed(
   edit self,
   side: Side,
   stops: [Stop],
   legs: [Span],
   kept: Int,
+  wanted: Int,
   fresh: Int,
 ) {
-  require stops.size == legs.size + 1, @wide.size < kept <= min(@size(), stops.size)
+  require stops.size == legs.size + 1, @wide.size < kept <= @size(), kept <= wanted <= stops.size
 
   start = kept - @wide.size
-  count = stops.size - kept
+  count = wanted - kept
   last = copy @packed[start - 1]
   @packed.grow_to(start + count, last)
   edit next = @packed[start..start + count]
   done = match side {
-    :beginnings => extend_beginning(last, stops[kept..], legs[kept - 1..], edit next, fresh)
-    :endings => extend_ending(last, stops[..count], legs[..count], edit next, fresh)
+    :beginnings => {
+      extend_beginning(last, stops[kept..wanted], legs[kept - 1..wanted - 1], edit next, fresh)
+    }
+    :endings => {
+      (from, to) = (stops.size - wanted, stops.size - kept)
+      extend_ending(last, stops[from..to], legs[from..to], edit next, fresh)
+    }
   }
 
   @packed.truncate(start + done)
