@@ -1,9 +1,10 @@
 // The summaries on one side of a route: all of its beginnings, or all of its endings.
 
+import ./exact { Summary, summary_of, summary_of_stop }
 import ./lists { move_tail }
-import ./packed { Packed, pack }
+import ./packed { Packed, are_reusable, can_pack, pack }
 import ./run { Overflow, Run }
-import ./side { Side }
+import ./side { Side, part_fits_if_whole_does, summary_follows }
 import ./stop { Span, Stop }
 
 // The packed loop is given room for this many missing summaries at a time. It may give up at any
@@ -20,6 +21,8 @@ pub Prepared is Equal
 
 pub fn Prepared.new(side: Side, stops: [Stop], legs: [Span]) -> Prepared fails Overflow {
   require stops.size == legs.size + 1
+  claim fails == not summary_of(stops, legs).fits()
+  claim if succeeds { result.is_complete(side, stops, legs) }
 
   var prepared = Prepared { wide: [], packed: [] }
   prepared.complete(side, stops, legs)
@@ -30,6 +33,7 @@ pub inline fn Prepared.size(self) -> Int { @wide.size + @packed.size }
 
 pub inline fn Prepared.run(self, side: Side, number: Int) -> Run {
   require 0 <= number < @size()
+  claim result.exact() == @exact(side, number)
 
   if number >= @wide.size { return @packed[number - @wide.size].unpack(side) }
 
@@ -57,6 +61,10 @@ pub inline fn Prepared.update(
   added: Size,
 ) fails Overflow {
   require stops.size == legs.size + 1, 1 <= kept <= stops.size - added <= @size()
+  proved require @is_tidy(side), @is_linked(side, stops, legs, kept)
+  proved require @has_linked_tail(side, stops, legs, kept + added)
+  claim fails == not summary_of(stops, legs).fits()
+  claim if succeeds { @is_complete(side, stops, legs) }
 
   if kept > @wide.size {
     following = stops.size - kept - added
@@ -69,11 +77,15 @@ pub inline fn Prepared.update(
   }
 
   if @size() < stops.size { @complete(side, stops, legs) }
+  proof linked_summaries_are_right(self, side, stops, legs, legs.size)
 }
 
 // Adds the summaries that are missing.
 fn Prepared.complete(edit self, side: Side, stops: [Stop], legs: [Span]) fails Overflow {
   require stops.size == legs.size + 1
+  proved require @is_tidy(side), @is_linked(side, stops, legs, @size())
+  claim fails == not summary_of(stops, legs).fits()
+  claim if succeeds { @is_complete(side, stops, legs) }
 
   // Each side gets its own copy of the loops.
   match side {
@@ -85,9 +97,20 @@ fn Prepared.complete(edit self, side: Side, stops: [Stop], legs: [Span]) fails O
 inline fn Prepared.complete_side(edit self, side: Side, stops: [Stop], legs: [Span])
     fails Overflow {
   require stops.size == legs.size + 1
+  proved require @is_tidy(side), @is_linked(side, stops, legs, @size())
+  claim fails == not summary_of(stops, legs).fits()
+  claim if succeeds { @is_complete(side, stops, legs) }
 
   if @size() == 0 { @push(side, Run(side.first(stops))) }
   while @size() < stops.size {
+    invariant @size() >= 1 and @is_tidy(side) and @is_linked(side, stops, legs, @size())
+
+    proof {
+      linked_summaries_are_right(self, side, stops, legs, @size() - 1)
+      summary_follows(side, stops, legs, @size())
+      part_fits_if_whole_does(side, stops, legs, @size())
+    }
+
     (leg, stop) = side.step(stops, legs, @size())
     @push(side, side.extend(@run(side, @size() - 1), leg, stop))
     if @packed.is_empty() { continue }
@@ -95,9 +118,18 @@ inline fn Prepared.complete_side(edit self, side: Side, stops: [Stop], legs: [Sp
     @packed.reserve(stops.size - @size())
     @extend_packed(side, stops, legs, @size(), min(@size() + batch_size, stops.size), batch_size)
   }
+
+  proof linked_summaries_are_right(self, side, stops, legs, legs.size)
 }
 
 inline fn Prepared.push(edit self, side: Side, run: Run) {
+  proved require @is_tidy(side)
+  spec before = old self
+
+  claim @is_tidy(side) and @size() == before.size() + 1
+  claim every number in 0..before.size() { @exact(side, number) == before.exact(side, number) }
+  claim @exact(side, before.size()) == run.exact()
+
   if pack(side, run) is some(packed) {
     @packed.push(packed)
   } else {
@@ -119,6 +151,10 @@ inline fn Prepared.extend_packed(
   fresh: Int,
 ) {
   require stops.size == legs.size + 1, @wide.size < kept <= @size(), kept <= wanted <= stops.size
+  proved require @is_tidy(side), @is_linked(side, stops, legs, kept), fresh >= 0
+  proved require kept + fresh >= wanted
+    or (@size() == stops.size and @has_linked_tail(side, stops, legs, kept + fresh))
+  claim @size() >= kept and @is_tidy(side) and @is_linked(side, stops, legs, @size())
 
   start = kept - @wide.size
   count = wanted - kept
@@ -146,6 +182,8 @@ fn extend_beginning(
   fresh: Int,
 ) -> Size {
   require stops.size == next.size, legs.size == next.size
+  proved require last.is_valid(), are_reusable(:beginnings, stops, legs, next, fresh)
+  claim result <= next.size and last.is_extended_by(:beginnings, stops, legs, next[..result])
 
   last.extend(:beginnings, stops, legs, edit next, fresh)
 }
@@ -158,6 +196,68 @@ fn extend_ending(
   fresh: Int,
 ) -> Size {
   require stops.size == next.size, legs.size == next.size
+  proved require last.is_valid(), are_reusable(:endings, stops, legs, next, fresh)
+  claim result <= next.size and last.is_extended_by(:endings, stops, legs, next[..result])
 
   last.extend(:endings, stops, legs, edit next, fresh)
+}
+
+// The claims are written in terms of these definitions, which are never compiled.
+
+pub spec fn Prepared.exact(self, side: Side, number: Int) -> Summary {
+  require 0 <= number < @size()
+
+  if number < @wide.size { @wide[number].exact() } else { @packed[number - @wide.size].exact(side) }
+}
+
+// Whether the summaries are divided between `wide` and `packed` in the one way that's allowed.
+pub spec fn Prepared.is_tidy(self, side: Side) -> Bool {
+  (@wide.size == 0 or not can_pack(side, @wide[@wide.size - 1].exact()))
+    and every packed in @packed { packed.is_valid() }
+}
+
+// Whether there are `count` summaries or more, of which the first is that of its stop, and each of
+// the others up to `count` is the one before it with one more stop.
+pub spec fn Prepared.is_linked(self, side: Side, stops: [Stop], legs: [Span], count: Int) -> Bool {
+  stops.size == legs.size + 1
+    and count <= min(@size(), stops.size)
+    and (count <= 0 or @exact(side, 0) == summary_of_stop(stops[side.index(stops.size, 0)]))
+    and every number in 1..count {
+      @exact(side, number) == side.next(@exact(side, number - 1), stops, legs, number)
+    }
+}
+
+// Whether the last summaries would be linked to one another if they were moved to be the route's
+// summaries from `from` on.
+pub spec fn Prepared.has_linked_tail(
+  self,
+  side: Side,
+  stops: [Stop],
+  legs: [Span],
+  from: Int,
+) -> Bool {
+  shift = @size() - stops.size
+  stops.size == legs.size + 1 and from >= max(-shift, 0) and every number in from + 1..stops.size {
+    @exact(side, number + shift) == side.next(@exact(side, number + shift - 1), stops, legs, number)
+  }
+}
+
+pub spec fn Prepared.is_complete(self, side: Side, stops: [Stop], legs: [Span]) -> Bool {
+  @size() == stops.size and @is_tidy(side) and @is_linked(side, stops, legs, stops.size)
+}
+
+pub proof fn linked_summaries_are_right(
+  prepared: Prepared,
+  side: Side,
+  stops: [Stop],
+  legs: [Span],
+  number: Int,
+) {
+  require number >= 0, prepared.is_linked(side, stops, legs, number + 1)
+  claim prepared.exact(side, number) == side.summary(stops, legs, number)
+
+  if number > 0 {
+    linked_summaries_are_right(prepared, side, stops, legs, number - 1)
+    summary_follows(side, stops, legs, number)
+  }
 }

@@ -1,7 +1,7 @@
 // A route is summarized from both of its ends. On each side, summary 0 has just the stop at that
 // end, and each of the others has one more stop. So a change leaves the ones before it in place.
 
-import ./exact { Summary, summary_of_stop }
+import ./exact { Summary, summary_of, summary_of_stop, summary_splits }
 import ./run { Overflow, Run }
 import ./stop { Span, Stop }
 
@@ -49,4 +49,37 @@ pub spec fn Side.index(self, size: Int, number: Int) -> Int {
     :beginnings => number
     :endings => size - 1 - number
   }
+}
+
+// What summary `number` has to be: that of the `number + 1` stops that are nearest this side.
+pub spec fn Side.summary(self, stops: [Stop], legs: [Span], number: Int) -> Summary {
+  require stops.size == legs.size + 1, 0 <= number < stops.size
+
+  match self {
+    :beginnings => summary_of(stops[..number + 1], legs[..number])
+    :endings => summary_of(stops[legs.size - number..], legs[legs.size - number..])
+  }
+}
+
+// Summary `number`, worked out from the one before it.
+pub spec fn Side.next(self, before: Summary, stops: [Stop], legs: [Span], number: Int) -> Summary {
+  require stops.size == legs.size + 1, 1 <= number < stops.size
+
+  @extended(before, legs[@index(legs.size, number - 1)], stops[@index(stops.size, number)])
+}
+
+pub proof fn summary_follows(side: Side, stops: [Stop], legs: [Span], number: Int) {
+  require stops.size == legs.size + 1, 1 <= number < stops.size
+  claim side.summary(stops, legs, number)
+    == side.next(side.summary(stops, legs, number - 1), stops, legs, number)
+
+  summary_splits(stops[legs.size - number..], legs[legs.size - number..], 0)
+}
+
+// Totals only grow as stops are added.
+pub proof fn part_fits_if_whole_does(side: Side, stops: [Stop], legs: [Span], number: Int) {
+  require stops.size == legs.size + 1, 0 <= number < stops.size
+  claim if summary_of(stops, legs).fits() { side.summary(stops, legs, number).fits() }
+
+  if number < legs.size { summary_splits(stops, legs, side.index(legs.size, number)) }
 }
