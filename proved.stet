@@ -111,8 +111,7 @@ pub proof fn no_timetable_wins_back_less(run: Run, stops: [Stop], legs: [Span], 
   replay_wins_back_least(stops, legs, timetable)
 }
 
-// `try_replace` gives the summary of the changed route, whenever that fits, if the route's
-// beginning and ending are right. That they are is only tested, by the claims on Route.
+// `try_replace` gives the summary of the changed route, whenever that fits.
 pub proof fn replacement_is_summarized(
   route: Route,
   from: Int,
@@ -124,8 +123,6 @@ pub proof fn replacement_is_summarized(
   travel_out: Span,
 ) {
   require 1 <= from <= to < route.stops.size, run.summarizes(stops, legs)
-  require route.beginning(from).summarizes(route.stops[..from], route.legs[..from - 1])
-  require route.ending(to).summarizes(route.stops[to..], route.legs[to..])
 
   spec new_stops = route.stops_with(from, to, stops)
   spec new_legs = route.legs_with(from, to, [travel_in] + legs + [travel_out])

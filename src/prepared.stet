@@ -246,7 +246,7 @@ pub spec fn Prepared.is_complete(self, side: Side, stops: [Stop], legs: [Span]) 
   @size() == stops.size and @is_tidy(side) and @is_linked(side, stops, legs, stops.size)
 }
 
-pub proof fn linked_summaries_are_right(
+proof fn linked_summaries_are_right(
   prepared: Prepared,
   side: Side,
   stops: [Stop],
@@ -259,5 +259,19 @@ pub proof fn linked_summaries_are_right(
   if number > 0 {
     linked_summaries_are_right(prepared, side, stops, legs, number - 1)
     summary_follows(side, stops, legs, number)
+  }
+}
+
+pub proof fn complete_summaries_are_right(
+  prepared: Prepared,
+  side: Side,
+  stops: [Stop],
+  legs: [Span],
+) {
+  require prepared.is_complete(side, stops, legs)
+  claim every number in 0..stops.size {
+    prepared.exact(side, number) == side.summary(stops, legs, number)
+  } by {
+    linked_summaries_are_right(prepared, side, stops, legs, number)
   }
 }

@@ -4,8 +4,9 @@
 import ./exact { summary_of, summary_splits }
 import ./lists { splice }
 import ./packed { join_through }
-import ./prepared { Prepared }
+import ./prepared { Prepared, complete_summaries_are_right }
 import ./run { Overflow, Run }
+import ./side { Side, part_fits_if_whole_does, summary_follows }
 import ./stop { Span, Stop }
 
 // Changes are made between the first stop and the last, which are usually the depot, or the start
@@ -22,29 +23,35 @@ pub type Route {
   where stops.size == legs.size + 1
     and beginnings.size() == stops.size
     and endings.size() == stops.size
-  tested claim every i in 0..@stops.size {
+  claim every i in 0..@stops.size {
     @beginnings.run(:beginnings, i).summarizes(@stops[..i + 1], @legs[..i])
   }
-  tested claim every i in 0..@stops.size {
+  claim every i in 0..@stops.size {
     @endings.run(:endings, @legs.size - i).summarizes(@stops[i..], @legs[i..])
   }
+
+  // A change starts from these. They also leave just one layout for the same stops and legs.
+  claim @beginnings.is_complete(:beginnings, @stops, @legs)
+  claim @endings.is_complete(:endings, @stops, @legs)
 
 pub Route is Equal
 
 // Prepares a route, with two joins for each leg.
 pub fn Route.new(take stops: List<Stop>, take legs: List<Span>) -> Route fails Overflow {
   require stops.size == legs.size + 1
-  tested claim fails == not summary_of(old stops, old legs).fits()
+  claim fails == not summary_of(old stops, old legs).fits()
   claim if succeeds { result.stops == old stops and result.legs == old legs }
 
   beginnings = Prepared(:beginnings, stops, legs)
   endings = Prepared(:endings, stops, legs)
+  proof complete_summaries_are_right(beginnings, :beginnings, stops, legs)
+  proof complete_summaries_are_right(endings, :endings, stops, legs)
   Route { stops, legs, beginnings, endings }
 }
 
 // The summary of the whole route.
 pub inline fn Route.summary(self) -> Run {
-  tested claim result.summarizes(@stops, @legs)
+  claim result.summarizes(@stops, @legs)
 
   @endings.run(:endings, @legs.size)
 }
@@ -52,7 +59,7 @@ pub inline fn Route.summary(self) -> Run {
 // The summary of `stops[..to]`.
 pub inline fn Route.beginning(self, to: Int) -> Run {
   require 1 <= to <= @stops.size
-  tested claim result.summarizes(@stops[..to], @legs[..to - 1])
+  claim result.summarizes(@stops[..to], @legs[..to - 1])
 
   @beginnings.run(:beginnings, to - 1)
 }
@@ -60,7 +67,7 @@ pub inline fn Route.beginning(self, to: Int) -> Run {
 // The summary of `stops[from..]`.
 pub inline fn Route.ending(self, from: Int) -> Run {
   require 0 <= from < @stops.size
-  tested claim result.summarizes(@stops[from..], @legs[from..])
+  claim result.summarizes(@stops[from..], @legs[from..])
 
   @endings.run(:endings, @legs.size - from)
 }
@@ -72,10 +79,11 @@ pub inline fn Route.try_insert(self, at: Int, travel_in: Span, stop: Stop, trave
   spec stops = @stops_with(at, at, [stop])
   spec legs = @legs_with(at, at, [travel_in, travel_out])
 
-  tested claim fails == not summary_of(stops, legs).fits()
-  tested claim if succeeds { result.summarizes(stops, legs) }
+  claim fails == not summary_of(stops, legs).fits()
+  claim if succeeds { result.summarizes(stops, legs) }
   claim never allocates
 
+  proof replacement_splits(self, at, at, travel_in, [stop], [], travel_out)
   @try_replace(at, at, travel_in, Run(stop), travel_out)
 }
 
@@ -90,6 +98,12 @@ pub inline fn Route.try_replace(
   travel_out: Span,
 ) -> Run fails Overflow {
   require 1 <= from <= to < @stops.size
+  spec joined = summary_of(@stops[..from], @legs[..from - 1])
+    .then(travel_in, run.exact())
+    .then(travel_out, summary_of(@stops[to..], @legs[to..]))
+
+  claim fails == not joined.fits()
+  claim if succeeds { result.exact() == joined }
   claim never allocates
 
   if @beginnings.packed_at(from - 1) is some(before)
@@ -122,10 +136,11 @@ pub inline fn Route.try_remove(self, from: Int, to: Int, travel: Span) -> Run fa
   spec stops = @stops_with(from, to, [])
   spec legs = @legs_with(from, to, [travel])
 
-  tested claim fails == not summary_of(stops, legs).fits()
-  tested claim if succeeds { result.summarizes(stops, legs) }
+  claim fails == not summary_of(stops, legs).fits()
+  claim if succeeds { result.summarizes(stops, legs) }
   claim never allocates
 
+  proof summary_splits(stops, legs, from - 1)
   @try_replace(from, to, travel, Run.empty(), 0)
 }
 
@@ -136,7 +151,7 @@ pub fn Route.insert(edit self, at: Int, travel_in: Span, stop: Stop, travel_out:
   spec stops = (old self).stops_with(at, at, [stop])
   spec legs = (old self).legs_with(at, at, [travel_in, travel_out])
 
-  tested claim fails == not summary_of(stops, legs).fits()
+  claim fails == not summary_of(stops, legs).fits()
   claim if succeeds { @stops == stops and @legs == legs } else { self == old self }
 
   @replace(at, at, [stop], [travel_in, travel_out])
@@ -148,7 +163,7 @@ pub fn Route.remove(edit self, from: Int, to: Int, travel: Span) fails Overflow 
   spec stops = (old self).stops_with(from, to, [])
   spec legs = (old self).legs_with(from, to, [travel])
 
-  tested claim fails == not summary_of(stops, legs).fits()
+  claim fails == not summary_of(stops, legs).fits()
   claim if succeeds { @stops == stops and @legs == legs } else { self == old self }
 
   @replace(from, to, [], [travel])
@@ -161,12 +176,20 @@ pub fn Route.replace(edit self, from: Int, to: Int, stops: [Stop], legs: [Span])
   spec new_stops = (old self).stops_with(from, to, stops)
   spec new_legs = (old self).legs_with(from, to, legs)
 
-  tested claim fails == not summary_of(new_stops, new_legs).fits()
+  claim fails == not summary_of(new_stops, new_legs).fits()
   claim if succeeds { @stops == new_stops and @legs == new_legs } else { self == old self }
 
   // The changed route is summarized first, so that a failure changes nothing.
   var run = @beginning(from)
-  for i, stop in stops { run = run.join(legs[i], Run(stop)) }
+  for i, stop in stops {
+    invariant run.exact() == Side.beginnings.summary(new_stops, new_legs, from - 1 + i)
+
+    proof summary_follows(:beginnings, new_stops, new_legs, from + i)
+    proof part_fits_if_whole_does(:beginnings, new_stops, new_legs, from + i)
+    run = run.join(legs[i], Run(stop))
+  }
+
+  proof summary_splits(new_stops, new_legs, from - 1 + stops.size)
   _ = run.join(legs[stops.size], @ending(to))
 
   kept_endings = @stops.size - to
@@ -178,6 +201,9 @@ pub fn Route.replace(edit self, from: Int, to: Int, stops: [Stop], legs: [Span])
   } catch _ {
     panic("every beginning and ending fits if the whole route does")
   }
+
+  proof complete_summaries_are_right(@beginnings, :beginnings, @stops, @legs)
+  proof complete_summaries_are_right(@endings, :endings, @stops, @legs)
 }
 
 // The claims are written in terms of these definitions, which are never compiled.
