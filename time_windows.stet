@@ -4,7 +4,7 @@
 
 pub module
 
-must only panic explicitly
+must not panic
 
 import ./src/route
 import ./src/run

@@ -41,6 +41,7 @@ pub fn Route.new(take stops: List<Stop>, take legs: List<Span>) -> Route fails O
   require stops.size == legs.size + 1
   claim fails == not summary_of(old stops, old legs).fits()
   claim if succeeds { result.stops == old stops and result.legs == old legs }
+  claim terminates
 
   beginnings = Prepared(:beginnings, stops, legs)
   endings = Prepared(:endings, stops, legs)
@@ -178,6 +179,7 @@ pub fn Route.replace(edit self, from: Int, to: Int, stops: [Stop], legs: [Span])
 
   claim fails == not summary_of(new_stops, new_legs).fits()
   claim if succeeds { @stops == new_stops and @legs == new_legs } else { self == old self }
+  claim terminates
 
   // The changed route is summarized first, so that a failure changes nothing.
   var run = @beginning(from)
@@ -199,6 +201,7 @@ pub fn Route.replace(edit self, from: Int, to: Int, stops: [Stop], legs: [Span])
     @beginnings.update(:beginnings, @stops, @legs, from, stops.size)
     @endings.update(:endings, @stops, @legs, kept_endings, stops.size)
   } catch _ {
+    // `must not panic` proves that this isn't reached.
     panic("every beginning and ending fits if the whole route does")
   }
 
