@@ -6,7 +6,7 @@ import ./src/replay {
   is_timetable, meets_every_window, replay, replay_follows_the_clock, replay_wins_back_least,
   time_taken, time_to_win_back,
 }
-import ./src/route { Route, replacement_splits }
+import ./src/route { Route, replacement_splits, stops_and_legs_decide_the_rest }
 import ./src/run { Run }
 import ./src/stop { Span, Stop }
 
@@ -134,4 +134,12 @@ pub proof fn replacement_is_summarized(
   }
 
   replacement_splits(route, from, to, travel_in, stops, legs, travel_out)
+}
+
+// Two routes are equal exactly when their stops and legs are, whatever changes led to them.
+pub fn history_makes_no_difference(a: Route, b: Route) -> Bool {
+  claim result
+
+  proof if a.stops == b.stops and a.legs == b.legs { stops_and_legs_decide_the_rest(a, b) }
+  (a == b) == (a.stops == b.stops and a.legs == b.legs)
 }

@@ -4,7 +4,7 @@
 import ./exact { summary_of, summary_splits }
 import ./lists { splice }
 import ./packed { join_through }
-import ./prepared { Prepared, complete_summaries_are_right }
+import ./prepared { Prepared, complete_sides_are_equal, complete_summaries_are_right }
 import ./run { Overflow, Run }
 import ./side { Side, part_fits_if_whole_does, summary_follows }
 import ./stop { Span, Stop }
@@ -248,4 +248,12 @@ pub proof fn replacement_splits(
   cut = from + legs.size
   summary_splits(new_stops, new_legs, cut)
   summary_splits(new_stops[..cut + 1], new_legs[..cut], from - 1)
+}
+
+pub proof fn stops_and_legs_decide_the_rest(a: Route, b: Route) {
+  require a.stops == b.stops, a.legs == b.legs
+  claim a == b
+
+  complete_sides_are_equal(a.beginnings, b.beginnings, :beginnings, a.stops, a.legs)
+  complete_sides_are_equal(a.endings, b.endings, :endings, a.stops, a.legs)
 }
