@@ -1,6 +1,7 @@
 // A sequence of stops with every beginning and ending summarized ahead of time, so that a change
-// can be tried in constant time.
+// can be tried in constant time. `cost.steps() == 0` claims that a call runs no loop.
 
+import cost
 import ./exact { summary_of, summary_splits }
 import ./lists { splice }
 import ./packed { join_through }
@@ -53,6 +54,7 @@ pub fn Route.new(take stops: List<Stop>, take legs: List<Span>) -> Route fails O
 // The summary of the whole route.
 pub inline fn Route.summary(self) -> Run {
   claim result.summarizes(@stops, @legs)
+  claim cost.steps() == 0
 
   @endings.run(:endings, @legs.size)
 }
@@ -61,6 +63,7 @@ pub inline fn Route.summary(self) -> Run {
 pub inline fn Route.beginning(self, to: Int) -> Run {
   require 1 <= to <= @stops.size
   claim result.summarizes(@stops[..to], @legs[..to - 1])
+  claim cost.steps() == 0
 
   @beginnings.run(:beginnings, to - 1)
 }
@@ -69,6 +72,7 @@ pub inline fn Route.beginning(self, to: Int) -> Run {
 pub inline fn Route.ending(self, from: Int) -> Run {
   require 0 <= from < @stops.size
   claim result.summarizes(@stops[from..], @legs[from..])
+  claim cost.steps() == 0
 
   @endings.run(:endings, @legs.size - from)
 }
@@ -83,6 +87,7 @@ pub inline fn Route.try_insert(self, at: Int, travel_in: Span, stop: Stop, trave
   claim fails == not summary_of(stops, legs).fits()
   claim if succeeds { result.summarizes(stops, legs) }
   claim never allocates
+  claim cost.steps() == 0
 
   proof replacement_splits(self, at, at, travel_in, [stop], [], travel_out)
   @try_replace(at, at, travel_in, Run(stop), travel_out)
@@ -106,6 +111,7 @@ pub inline fn Route.try_replace(
   claim fails == not joined.fits()
   claim if succeeds { result.exact() == joined }
   claim never allocates
+  claim cost.steps() == 0
 
   if @beginnings.packed_at(from - 1) is some(before)
       and @endings.packed_from_last(to) is some(after)
@@ -140,6 +146,7 @@ pub inline fn Route.try_remove(self, from: Int, to: Int, travel: Span) -> Run fa
   claim fails == not summary_of(stops, legs).fits()
   claim if succeeds { result.summarizes(stops, legs) }
   claim never allocates
+  claim cost.steps() == 0
 
   proof summary_splits(stops, legs, from - 1)
   @try_replace(from, to, travel, Run.empty(), 0)
