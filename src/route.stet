@@ -10,6 +10,10 @@ import ./run { Overflow, Run }
 import ./side { Side, part_fits_if_whole_does, summary_follows }
 import ./stop { Span, Stop }
 
+// The claims on cost use this to rule out work that grows faster than the route. It allows for the
+// worst case on both sides, and an ordinary stop takes just a few steps.
+const steps_per_stop = 6000
+
 // Changes are made between the first stop and the last, which are usually the depot, or the start
 // and end of the working day.
 pub type Route {
@@ -42,7 +46,7 @@ pub fn Route.new(take stops: List<Stop>, take legs: List<Span>) -> Route fails O
   require stops.size == legs.size + 1
   claim fails == not summary_of(old stops, old legs).fits()
   claim if succeeds { result.stops == old stops and result.legs == old legs }
-  claim terminates
+  claim cost.steps() <= steps_per_stop * (old stops).size
 
   beginnings = Prepared(:beginnings, stops, legs)
   endings = Prepared(:endings, stops, legs)
@@ -161,6 +165,7 @@ pub fn Route.insert(edit self, at: Int, travel_in: Span, stop: Stop, travel_out:
 
   claim fails == not summary_of(stops, legs).fits()
   claim if succeeds { @stops == stops and @legs == legs } else { self == old self }
+  claim cost.steps() <= steps_per_stop * ((old @stops).size + 2)
 
   @replace(at, at, [stop], [travel_in, travel_out])
 }
@@ -173,6 +178,7 @@ pub fn Route.remove(edit self, from: Int, to: Int, travel: Span) fails Overflow 
 
   claim fails == not summary_of(stops, legs).fits()
   claim if succeeds { @stops == stops and @legs == legs } else { self == old self }
+  claim cost.steps() <= steps_per_stop * ((old @stops).size + 2)
 
   @replace(from, to, [], [travel])
 }
@@ -186,7 +192,7 @@ pub fn Route.replace(edit self, from: Int, to: Int, stops: [Stop], legs: [Span])
 
   claim fails == not summary_of(new_stops, new_legs).fits()
   claim if succeeds { @stops == new_stops and @legs == new_legs } else { self == old self }
-  claim terminates
+  claim cost.steps() <= steps_per_stop * ((old @stops).size + stops.size)
 
   // The changed route is summarized first, so that a failure changes nothing.
   var run = @beginning(from)
