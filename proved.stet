@@ -143,3 +143,54 @@ pub fn history_makes_no_difference(a: Route, b: Route) -> Bool {
   proof if a.stops == b.stops and a.legs == b.legs { stops_and_legs_decide_the_rest(a, b) }
   (a == b) == (a.stops == b.stops and a.legs == b.legs)
 }
+
+// A planner never gets a route other than the one that it tried, and a change is refused just when
+// its trial was. These three make the real calls, and don't rest on how a change is specified.
+pub fn insertion_is_as_tried(
+  take route: Route,
+  at: Int,
+  travel_in: Span,
+  stop: Stop,
+  travel_out: Span,
+) -> Bool {
+  require 1 <= at < route.stops.size
+  claim result
+
+  tried: Run? = route.try_insert(at, travel_in, stop, travel_out) catch _ { none }
+  route.insert(at, travel_in, stop, travel_out) catch _ { return tried is none }
+  tried == route.summary()
+}
+
+pub fn removal_is_as_tried(take route: Route, from: Int, to: Int, travel: Span) -> Bool {
+  require 1 <= from <= to < route.stops.size
+  claim result
+
+  tried: Run? = route.try_remove(from, to, travel) catch _ { none }
+  route.remove(from, to, travel) catch _ { return tried is none }
+  tried == route.summary()
+}
+
+pub fn replacement_is_as_tried(
+  take route: Route,
+  from: Int,
+  to: Int,
+  stops: [Stop],
+  legs: [Span],
+) -> Bool {
+  require 1 <= from <= to < route.stops.size, stops.size > 0, legs.size == stops.size + 1
+  claim result
+
+  (travel_in, between, travel_out) = (legs[0], legs[1..stops.size], legs[stops.size])
+  proof replacement_splits(route, from, to, travel_in, stops, between, travel_out)
+  prove legs == [travel_in] + between + [travel_out]
+
+  tried: Run? = {
+    run = Run.of_stops(stops, between)
+    route.try_replace(from, to, travel_in, run, travel_out)
+  } catch _ {
+    none
+  }
+
+  route.replace(from, to, stops, legs) catch _ { return tried is none }
+  tried == route.summary()
+}
