@@ -182,7 +182,6 @@ pub fn replacement_is_as_tried(
 
   (travel_in, between, travel_out) = (legs[0], legs[1..stops.size], legs[stops.size])
   proof replacement_splits(route, from, to, travel_in, stops, between, travel_out)
-  prove legs == [travel_in] + between + [travel_out]
 
   tried: Run? = {
     run = Run.of_stops(stops, between)

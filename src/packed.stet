@@ -146,10 +146,8 @@ simd fn follow_first(edit summaries: [Packed], first: Packed) -> Bool {
   // A span that ends up below 0 or above `highest` has its top bit set, so one test finds both.
   var change = first.spans, seen = [u32(0); 4]
   for k in 0..4 { change[k] -%= summaries[0].spans[k] }
-  prove every k in 0..4 { change[k] == first.spans[k] -% before[0].spans[k] }
 
   for at, edit packed in summaries {
-    invariant every i in at..summaries.size { summaries[i] == before[i] }
     invariant if are_small(seen) {
       every i in 0..at { summaries[i].is_shifted(before[i], before[0], first) }
     }
@@ -167,13 +165,6 @@ simd fn follow_first(edit summaries: [Packed], first: Packed) -> Bool {
 
       spans[k] +%= change[k]
       seen[k] |= spans[k]
-    }
-
-    prove if are_small(seen) { are_small(seen_before) and are_small(spans) }
-    prove every k in 0..4 {
-      if spans[k] <= highest {
-        spans[k] - packed.spans[k] == first.spans[k] - before[0].spans[k]
-      }
     }
 
     packed.spans = spans

@@ -304,14 +304,8 @@ pub proof fn complete_sides_are_equal(
   prove every number in 0..stops.size { a.exact(side, number) == b.exact(side, number) }
 
   // If one had more wide summaries, the other would have packed one that can't be packed.
-  prove if a.wide.size > 0 { not can_pack(side, b.exact(side, a.wide.size - 1)) }
-  prove if b.wide.size > 0 { not can_pack(side, a.exact(side, b.wide.size - 1)) }
-  prove a.wide.size == b.wide.size
-  prove every i in 0..a.wide.size { a.wide[i] == b.wide[i] } by {
-    prove a.exact(side, i) == b.exact(side, i)
-  }
-
-  prove every i in 0..a.packed.size { a.packed[i] == b.packed[i] } by {
-    prove a.exact(side, a.wide.size + i) == b.exact(side, a.wide.size + i)
+  proof {
+    prove if a.wide.size > 0 { not can_pack(side, b.exact(side, a.wide.size - 1)) }
+    prove if b.wide.size > 0 { not can_pack(side, a.exact(side, b.wide.size - 1)) }
   }
 }
