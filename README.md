@@ -60,7 +60,7 @@ A run starts on arrival at its first stop, and ends when its last stop is done. 
 
 ## Speed
 
-Preparing or changing a route takes time in proportion to its size, as does `Run.of_stops`. The rest take constant time. A change is made in place, and only joins stops again until a window has absorbed it.
+Preparing or changing a route takes time in proportion to its size, as does `Run.of_stops`. The rest take constant time. A change is made in place, and where times fit in 32 bits, it only joins stops again until a window has absorbed it.
 
 A route is fastest and smallest, at 72 bytes a stop, when its times and totals fit in 32 bits. Larger ones give the same exact answers more slowly, as do stretches at either end of a route that have no opening time or no closing time.
 
@@ -88,15 +88,21 @@ These hold for all inputs. proved.stet has the laws, and src/replay.stet says wh
 - Any start in the recommended range achieves the reported duration, waiting and lateness. No start improves on any of them, and one outside the range is worse in at least one. For a start that misses a window, this counts time as won back, as above.
 - No choice of times for the visits needs less time won back than the reported lateness.
 - `starting_at` gives what a replay of the stops would.
-- `try_replace` gives the true summary of the changed route, provided that the route's prepared beginning and ending are right.
+- A route's summary, beginnings and endings are the true summaries of their stops, however it has been changed and however large its times are. So all of the above holds of them.
+- `try_insert` and `try_remove` give the true summary of the changed route, and so does `try_replace`, for whichever stops its run summarizes. Making the change then gives just that summary, and fails just when the trial did.
 - A change that returns leaves just the stops and legs that were asked for, and one that fails changes nothing.
-- `join`, `Run.of_stops` and `starting_at` report `Overflow` only when the answer doesn't fit.
-- No sum or index panics, apart from the caller's mistakes above.
+- Two routes are equal exactly when their stops and legs are.
+- Joining, `Run.of_stops`, `starting_at`, and preparing, trying and changing a route report `Overflow` exactly when the answer doesn't fit.
+- No call panics, apart from the caller's mistakes above, which are checked at run time, and running out of memory.
+- `join`, `starting_at`, `summary`, `beginning`, `ending` and the trials run no loop, and joins and trials don't allocate. The work of `Run.of_stops`, and of preparing or changing a route, grows no faster than the number of stops. That's counted in Stet's model of steps, with a generous constant, so it doesn't say how fast they are.
 
-These are only tested, by the `tested` claims in src/route.stet and against the plain version in tests/plain.tests:
+The proofs take the definitions in src/replay.stet as given, along with the claims of Stet's standard library.
 
-- A route's beginnings and endings, and so its trials, are the true summaries of the stops that they describe, however it has been changed.
-- Preparing, trying and changing a route report `Overflow` only when the answer doesn't fit.
-- The one explicit panic, in `Route.replace`, is never reached.
+These are only tested:
 
-The tests also compare summaries with a model that tries every start. Speed is only measured, and the demo is only tested.
+- That those definitions mean what they should. tests/runs.tests compares summaries with a model that tries every start, a tick at a time.
+- That a Map or a Set finds a route by an equal one.
+- That ordinary stops and trials take the fast 32-bit code, in src/packed.tests. The answers are proved whichever code gives them.
+- The demo.
+
+The tests also compare routes with the plain version in tests/plain.tests, near the limits of 32 and 64 bits, and the scripts in test/ run routes of a million stops. Times and memory are only measured, and so is the saving when a window absorbs a change.
