@@ -94,7 +94,7 @@ These hold for all inputs. proved.stet has the laws, and src/replay.stet says wh
 - Two routes are equal exactly when their stops and legs are.
 - Joining, `Run.of_stops`, `starting_at`, and preparing, trying and changing a route report `Overflow` exactly when the answer doesn't fit.
 - No call panics, apart from the caller's mistakes above, which are checked at run time, and running out of memory.
-- `join`, `starting_at`, `summary`, `beginning`, `ending` and the trials run no loop, and joins and trials don't allocate. The work of `Run.of_stops`, and of preparing or changing a route, grows no faster than the number of stops. That's counted in Stet's model of steps, with a generous constant, so it doesn't say how fast they are.
+- Joins and trials don't allocate, and preparing or changing a route always ends.
 
 The proofs take the definitions in src/replay.stet as given, along with the claims of Stet's standard library.
 
@@ -102,7 +102,8 @@ These are only tested:
 
 - That those definitions mean what they should. tests/runs.tests compares summaries with a model that tries every start, a tick at a time.
 - That a Map or a Set finds a route by an equal one.
+- That a trial takes constant time, and preparing or changing a route takes linear time. The scripts in test/ run routes of a million stops, including some whose times cross the limits of 32 bits.
 - That ordinary stops and trials take the fast 32-bit code, in src/packed.tests. The answers are proved whichever code gives them.
 - The demo.
 
-The tests also compare routes with the plain version in tests/plain.tests, near the limits of 32 and 64 bits, and the scripts in test/ run routes of a million stops. Times and memory are only measured, and so is the saving when a window absorbs a change.
+The tests also compare routes with the plain version in tests/plain.tests, near the limits of 32 and 64 bits. Times and memory are only measured, and so is the saving when a window absorbs a change.

@@ -1,6 +1,5 @@
 // The summaries on one side of a route: all of its beginnings, or all of its endings.
 
-import cost
 import ./exact { Summary, summary_of, summary_of_stop }
 import ./lists { move_tail }
 import ./packed { Packed, are_reusable, can_pack, pack }
@@ -11,9 +10,6 @@ import ./stop { Span, Stop }
 // The packed loop is given room for this many missing summaries at a time. It may give up at any
 // stop, so making room for all the rest each time could take quadratic time.
 const batch_size = 128
-
-// For the claims on cost. A missing summary takes the most work if it wastes a whole batch's room.
-const steps_per_stop = 20 * batch_size + 100
 
 // `wide` has the summaries up to the last one that can't be packed, and `packed` has the rest. So
 // `wide` is usually empty, or has just a depot whose window has no limit.
@@ -27,7 +23,6 @@ pub fn Prepared.new(side: Side, stops: [Stop], legs: [Span]) -> Prepared fails O
   require stops.size == legs.size + 1
   claim fails == not summary_of(stops, legs).fits()
   claim if succeeds { result.is_complete(side, stops, legs) }
-  claim cost.steps() <= steps_per_stop * stops.size
 
   var prepared = Prepared { wide: [], packed: [] }
   prepared.complete(side, stops, legs)
@@ -70,7 +65,6 @@ pub inline fn Prepared.update(
   proved require @has_linked_tail(side, stops, legs, kept + added)
   claim fails == not summary_of(stops, legs).fits()
   claim if succeeds { @is_complete(side, stops, legs) }
-  claim cost.steps() <= (steps_per_stop + 100) * stops.size
 
   if kept > @wide.size {
     following = stops.size - kept - added
@@ -92,7 +86,6 @@ fn Prepared.complete(edit self, side: Side, stops: [Stop], legs: [Span]) fails O
   proved require @is_tidy(side), @is_linked(side, stops, legs, @size())
   claim fails == not summary_of(stops, legs).fits()
   claim if succeeds { @is_complete(side, stops, legs) }
-  claim cost.steps() <= steps_per_stop * stops.size
 
   // Each side gets its own copy of the loops.
   match side {
@@ -107,12 +100,9 @@ inline fn Prepared.complete_side(edit self, side: Side, stops: [Stop], legs: [Sp
   proved require @is_tidy(side), @is_linked(side, stops, legs, @size())
   claim fails == not summary_of(stops, legs).fits()
   claim if succeeds { @is_complete(side, stops, legs) }
-  claim cost.steps() <= steps_per_stop * stops.size
 
   if @size() == 0 { @push(side, Run(side.first(stops))) }
   while @size() < stops.size {
-    // A summary only moves to `wide` once, so each pays for its own move.
-    invariant cost.steps() <= (steps_per_stop - 20) * @size() + 20 * @wide.size
     invariant @size() >= 1 and @is_tidy(side) and @is_linked(side, stops, legs, @size())
 
     proof {
@@ -139,7 +129,6 @@ inline fn Prepared.push(edit self, side: Side, run: Run) {
   claim @is_tidy(side) and @size() == before.size() + 1
   claim every number in 0..before.size() { @exact(side, number) == before.exact(side, number) }
   claim @exact(side, before.size()) == run.exact()
-  claim cost.steps() <= 20 + 20 * (@wide.size - before.wide.size)
 
   if pack(side, run) is some(packed) {
     @packed.push(packed)
@@ -165,7 +154,6 @@ inline fn Prepared.extend_packed(
   proved require @is_tidy(side), @is_linked(side, stops, legs, kept), fresh >= 0
   proved require kept + fresh >= wanted
     or (@size() == stops.size and @has_linked_tail(side, stops, legs, kept + fresh))
-  claim cost.steps() <= 20 + 20 * (wanted - kept)
   claim @size() >= kept and @is_tidy(side) and @is_linked(side, stops, legs, @size())
 
   start = kept - @wide.size

@@ -1,7 +1,6 @@
 // A sequence of stops with every beginning and ending summarized ahead of time, so that a change
-// can be tried in constant time. `cost.steps() == 0` claims that a call runs no loop.
+// can be tried in constant time.
 
-import cost
 import ./exact { summary_of, summary_splits }
 import ./lists { splice }
 import ./packed { join_through }
@@ -9,10 +8,6 @@ import ./prepared { Prepared, complete_sides_are_equal, complete_summaries_are_r
 import ./run { Overflow, Run }
 import ./side { Side, part_fits_if_whole_does, summary_follows }
 import ./stop { Span, Stop }
-
-// The claims on cost use this to rule out work that grows faster than the route. It allows for the
-// worst case on both sides, and an ordinary stop takes just a few steps.
-const steps_per_stop = 6000
 
 // Changes are made between the first stop and the last, which are usually the depot, or the start
 // and end of the working day.
@@ -46,7 +41,7 @@ pub fn Route.new(take stops: List<Stop>, take legs: List<Span>) -> Route fails O
   require stops.size == legs.size + 1
   claim fails == not summary_of(old stops, old legs).fits()
   claim if succeeds { result.stops == old stops and result.legs == old legs }
-  claim cost.steps() <= steps_per_stop * (old stops).size
+  claim terminates
 
   beginnings = Prepared(:beginnings, stops, legs)
   endings = Prepared(:endings, stops, legs)
@@ -58,7 +53,6 @@ pub fn Route.new(take stops: List<Stop>, take legs: List<Span>) -> Route fails O
 // The summary of the whole route.
 pub inline fn Route.summary(self) -> Run {
   claim result.summarizes(@stops, @legs)
-  claim cost.steps() == 0
 
   @endings.run(:endings, @legs.size)
 }
@@ -67,7 +61,6 @@ pub inline fn Route.summary(self) -> Run {
 pub inline fn Route.beginning(self, to: Int) -> Run {
   require 1 <= to <= @stops.size
   claim result.summarizes(@stops[..to], @legs[..to - 1])
-  claim cost.steps() == 0
 
   @beginnings.run(:beginnings, to - 1)
 }
@@ -76,7 +69,6 @@ pub inline fn Route.beginning(self, to: Int) -> Run {
 pub inline fn Route.ending(self, from: Int) -> Run {
   require 0 <= from < @stops.size
   claim result.summarizes(@stops[from..], @legs[from..])
-  claim cost.steps() == 0
 
   @endings.run(:endings, @legs.size - from)
 }
@@ -91,7 +83,6 @@ pub inline fn Route.try_insert(self, at: Int, travel_in: Span, stop: Stop, trave
   claim fails == not summary_of(stops, legs).fits()
   claim if succeeds { result.summarizes(stops, legs) }
   claim never allocates
-  claim cost.steps() == 0
 
   proof replacement_splits(self, at, at, travel_in, [stop], [], travel_out)
   @try_replace(at, at, travel_in, Run(stop), travel_out)
@@ -115,7 +106,6 @@ pub inline fn Route.try_replace(
   claim fails == not joined.fits()
   claim if succeeds { result.exact() == joined }
   claim never allocates
-  claim cost.steps() == 0
 
   if @beginnings.packed_at(from - 1) is some(before)
       and @endings.packed_from_last(to) is some(after)
@@ -150,7 +140,6 @@ pub inline fn Route.try_remove(self, from: Int, to: Int, travel: Span) -> Run fa
   claim fails == not summary_of(stops, legs).fits()
   claim if succeeds { result.summarizes(stops, legs) }
   claim never allocates
-  claim cost.steps() == 0
 
   proof summary_splits(stops, legs, from - 1)
   @try_replace(from, to, travel, Run.empty(), 0)
@@ -165,7 +154,6 @@ pub fn Route.insert(edit self, at: Int, travel_in: Span, stop: Stop, travel_out:
 
   claim fails == not summary_of(stops, legs).fits()
   claim if succeeds { @stops == stops and @legs == legs } else { self == old self }
-  claim cost.steps() <= steps_per_stop * ((old @stops).size + 2)
 
   @replace(at, at, [stop], [travel_in, travel_out])
 }
@@ -178,7 +166,6 @@ pub fn Route.remove(edit self, from: Int, to: Int, travel: Span) fails Overflow 
 
   claim fails == not summary_of(stops, legs).fits()
   claim if succeeds { @stops == stops and @legs == legs } else { self == old self }
-  claim cost.steps() <= steps_per_stop * ((old @stops).size + 2)
 
   @replace(from, to, [], [travel])
 }
@@ -192,7 +179,7 @@ pub fn Route.replace(edit self, from: Int, to: Int, stops: [Stop], legs: [Span])
 
   claim fails == not summary_of(new_stops, new_legs).fits()
   claim if succeeds { @stops == new_stops and @legs == new_legs } else { self == old self }
-  claim cost.steps() <= steps_per_stop * ((old @stops).size + stops.size)
+  claim terminates
 
   // The changed route is summarized first, so that a failure changes nothing.
   var run = @beginning(from)

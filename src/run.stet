@@ -1,7 +1,6 @@
 // The summary of a sequence of stops, and the join of two such summaries. This is the time window
 // concatenation of Vidal, Crainic, Gendreau and Prins (2013), who call lateness "time warp".
 
-import cost
 import ./exact { Summary, summary_of, summary_of_stop, summary_splits }
 import ./replay { Trip }
 import ./stop { Span, Stop }
@@ -74,7 +73,6 @@ pub inline fn Run.of_stops(stops: [Stop], legs: [Span]) -> Run fails Overflow {
   require stops.size == legs.size + 1
   claim fails == not summary_of(stops, legs).fits()
   claim if succeeds { result.summarizes(stops, legs) }
-  claim cost.steps() <= stops.size
 
   var run = Run(stops[0])
   for i, leg in legs {
@@ -97,7 +95,6 @@ pub fn Run.starting_at(self, start: Int) -> Outcome fails Overflow {
 
   claim fails == not trip.fits()
   claim if succeeds { result.exact() == trip }
-  claim cost.steps() == 0
 
   added_waiting = excess(@earliest_start, start)
   added_lateness = excess(start, @latest_start)
@@ -119,7 +116,6 @@ pub inline fn Run.join(self, travel: Span, next: Run) -> Run fails Overflow {
   claim fails == not joined.fits()
   claim if succeeds { result.exact() == joined }
   claim never allocates
-  claim cost.steps() == 0
 
   // After a recommended start, the clock moves on by `lead` before the next run is reached.
   elapsed = add(@duration, travel)

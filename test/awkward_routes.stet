@@ -1,5 +1,6 @@
-// Prepares and changes routes of a million stops that the packed loop gives up on again and again.
-// Each takes a fraction of a second, but once took minutes, as the time grew with the size squared.
+// Prepares and changes routes of a million stops that the packed loop gives up on again and again,
+// and makes a trial at every position. Each takes a fraction of a second, and would take minutes if
+// the time grew with the size squared.
 
 import time_windows { Route, Run, Span, Stop }
 
@@ -12,10 +13,14 @@ fn is_quick_and_right(name: Str, stops: [Stop]) -> Bool {
   var route = Route(stops, legs)
   route.insert(1, 0, stops[1], 0)
   route.remove(size - 1, size, 0)
-  elapsed = Clock.monotonic() - start
 
   expected = Run.of_stops(route.stops, route.legs)
-  is_right = route.summary() == expected and route.beginning(size) == expected
+  var is_right = route.summary() == expected and route.beginning(size) == expected
+  for at in 1..size {
+    if route.try_remove(at, at, 0) != expected { is_right = false }
+  }
+
+  elapsed = Clock.monotonic() - start
   if is_right and elapsed < 20s { return true }
   Log.line(
     "{name}: took {elapsed}, and its summaries are {if is_right { "right" } else { "wrong" }}"
