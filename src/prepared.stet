@@ -289,7 +289,6 @@ pub proof fn complete_sides_are_equal(
 
   complete_summaries_are_right(a, side, stops, legs)
   complete_summaries_are_right(b, side, stops, legs)
-  prove every number in 0..stops.size { a.exact(side, number) == b.exact(side, number) }
 
   // If one had more wide summaries, the other would have packed one that can't be packed.
   proof {

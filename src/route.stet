@@ -45,8 +45,13 @@ pub fn Route.new(take stops: List<Stop>, take legs: List<Span>) -> Route fails O
 
   beginnings = Prepared(:beginnings, stops, legs)
   endings = Prepared(:endings, stops, legs)
-  proof complete_summaries_are_right(beginnings, :beginnings, stops, legs)
-  proof complete_summaries_are_right(endings, :endings, stops, legs)
+
+  // Each summary follows from the one before it, so all of them are right.
+  proof {
+    complete_summaries_are_right(beginnings, :beginnings, stops, legs)
+    complete_summaries_are_right(endings, :endings, stops, legs)
+  }
+
   Route { stops, legs, beginnings, endings }
 }
 
