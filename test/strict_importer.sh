@@ -1,0 +1,38 @@
+#!/bin/sh
+# Adds the package to a program that must not panic and must terminate, and proves that program.
+set -eu
+
+package=$PWD
+scratch=$(mktemp -d)
+trap 'rm -rf "$scratch"' EXIT
+
+# The program is a project of its own, since one inside this project could lean on the claims here.
+cd "$scratch"
+stet new planner tool empty
+cd planner
+stet add "$package" local/time_windows
+
+cat > src/main.stet <<'END'
+must not panic
+must terminate
+
+import local/time_windows { Route, Run, Stop }
+
+fn main() {
+  stop = Stop(5, 0, 100)
+  run = Run(stop).join(1, Run.of_stops([stop, stop], [1]))
+  _ = (run.is_feasible(), run.starting_at(0))
+
+  var route = Route([stop, stop], [1])
+  if route.stops.size < 2 { return }
+  _ = (route.summary(), route.beginning(1), route.ending(1))
+  _ = route.try_insert(1, 1, stop, 1)
+  _ = route.try_replace(1, 1, 1, run, 1)
+  _ = route.try_remove(1, 1, 1)
+  route.insert(1, 1, stop, 1)
+  if route.stops.size > 2 { route.replace(1, 2, [stop], [2, 2]) }
+  if route.stops.size > 2 { route.remove(1, 2, 1) }
+}
+END
+
+stet prove
