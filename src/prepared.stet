@@ -22,6 +22,7 @@ pub Prepared is Equal
 pub fn Prepared.new(side: Side, stops: [Stop], legs: [Span]) -> Prepared fails Overflow {
   require stops.size == legs.size + 1
   claim fails == not summary_of(stops, legs).fits()
+  claim if succeeds { result.size() == stops.size }
   claim if succeeds { result.is_complete(side, stops, legs) }
 
   var prepared = Prepared { wide: [], packed: [] }
@@ -59,12 +60,12 @@ pub inline fn Prepared.update(
   legs: [Span],
   kept: Int,
   added: Size,
-) fails Overflow {
+) {
   require stops.size == legs.size + 1, 1 <= kept <= stops.size - added <= @size()
   proved require @is_tidy(side), @is_linked(side, stops, legs, kept)
   proved require @has_linked_tail(side, stops, legs, kept + added)
-  claim fails == not summary_of(stops, legs).fits()
-  claim if succeeds { @is_complete(side, stops, legs) }
+  proved require summary_of(stops, legs).fits()
+  claim @size() == stops.size, @is_complete(side, stops, legs)
 
   if kept > @wide.size {
     following = stops.size - kept - added
@@ -76,15 +77,21 @@ pub inline fn Prepared.update(
     while @wide.last() is some(last) and pack(side, last) is not none { @wide.pop() }
   }
 
-  if @size() < stops.size { @complete(side, stops, legs) }
-  proof linked_summaries_are_right(self, side, stops, legs, legs.size)
+  if @size() == stops.size { return }
+  @complete(side, stops, legs) catch _ {
+    // This is never reached, since the route fits. An importer's `must not panic` can't see that,
+    // and would refuse a `panic` here, or summaries of the wrong size.
+    prove false
+    self = Prepared { wide: List.filled(stops.size, Run.empty()), packed: [] }
+  }
 }
 
 // Adds the summaries that are missing.
 fn Prepared.complete(edit self, side: Side, stops: [Stop], legs: [Span]) fails Overflow {
-  require stops.size == legs.size + 1
+  require stops.size == legs.size + 1, @size() <= stops.size
   proved require @is_tidy(side), @is_linked(side, stops, legs, @size())
   claim fails == not summary_of(stops, legs).fits()
+  claim if succeeds { @size() == stops.size }
   claim if succeeds { @is_complete(side, stops, legs) }
 
   // Each side gets its own copy of the loops.
@@ -96,14 +103,17 @@ fn Prepared.complete(edit self, side: Side, stops: [Stop], legs: [Span]) fails O
 
 inline fn Prepared.complete_side(edit self, side: Side, stops: [Stop], legs: [Span])
     fails Overflow {
-  require stops.size == legs.size + 1
+  require stops.size == legs.size + 1, @size() <= stops.size
   proved require @is_tidy(side), @is_linked(side, stops, legs, @size())
   claim fails == not summary_of(stops, legs).fits()
+  claim if succeeds { @size() == stops.size }
   claim if succeeds { @is_complete(side, stops, legs) }
 
   if @size() == 0 { @push(side, Run(side.first(stops))) }
   while @size() < stops.size {
-    invariant @size() >= 1 and @is_tidy(side) and @is_linked(side, stops, legs, @size())
+    decreases stops.size - @size()
+    invariant 1 <= @size() <= stops.size
+    invariant @is_tidy(side) and @is_linked(side, stops, legs, @size())
 
     proof {
       linked_summaries_are_right(self, side, stops, legs, @size() - 1)
@@ -133,7 +143,12 @@ inline fn Prepared.push(edit self, side: Side, run: Run) {
   if pack(side, run) is some(packed) {
     @packed.push(packed)
   } else {
-    for packed in @packed { @wide.push(packed.unpack(side)) }
+    for i, packed in @packed {
+      invariant @wide.size == old @wide.size + i
+
+      @wide.push(packed.unpack(side))
+    }
+
     @packed.clear()
     @wide.push(run)
   }

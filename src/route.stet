@@ -202,13 +202,8 @@ pub fn Route.replace(edit self, from: Int, to: Int, stops: [Stop], legs: [Span])
   kept_endings = @stops.size - to
   splice(edit @stops, from, to, stops)
   splice(edit @legs, from - 1, to, legs)
-  {
-    @beginnings.update(:beginnings, @stops, @legs, from, stops.size)
-    @endings.update(:endings, @stops, @legs, kept_endings, stops.size)
-  } catch _ {
-    // `must not panic` proves that this isn't reached.
-    panic("every beginning and ending fits if the whole route does")
-  }
+  @beginnings.update(:beginnings, @stops, @legs, from, stops.size)
+  @endings.update(:endings, @stops, @legs, kept_endings, stops.size)
 
   proof complete_summaries_are_right(@beginnings, :beginnings, @stops, @legs)
   proof complete_summaries_are_right(@endings, :endings, @stops, @legs)

@@ -142,7 +142,7 @@ inline fn Run.arriving_from(self, opens: Int, lead: Int) -> (Int, Span) fails Ov
   }
 
   if lead > 0 { return (@earliest_start, 0) }
-  (@latest_start, Int.of(i128(opens) - lead - @latest_start) else fail Overflow {})
+  (@latest_start, Span.of(i128(opens) - lead - @latest_start) else fail Overflow {})
 }
 
 // Likewise for `closes`, and the lateness.
@@ -152,7 +152,7 @@ inline fn Run.arriving_by(self, closes: Int, lead: Int) -> (Int, Span) fails Ove
   }
 
   if lead < 0 { return (@latest_start, 0) }
-  (@earliest_start, Int.of(i128(@earliest_start) + lead - closes) else fail Overflow {})
+  (@earliest_start, Span.of(i128(@earliest_start) + lead - closes) else fail Overflow {})
 }
 
 inline fn Run.nearest_start(self, time: Int) -> Int { time.clamp(@earliest_start, @latest_start) }
