@@ -193,3 +193,75 @@ pub fn replacement_is_as_tried(
   route.replace(from, to, stops, legs) catch _ { return tried is none }
   tried == route.summary()
 }
+
+// The laws above are about calls that return, so a stricter `require` or a narrower Span would
+// leave them true. These say that every call which README.md allows comes to an end without a
+// panic.
+pub fn run_calls_return(run: Run, travel: Int, next: Run, stop: Stop, start: Int) {
+  require travel >= 0
+  claim never panics
+  claim terminates
+
+  _ = Run(stop)
+  _ = run.is_feasible()
+  _ = run.starting_at(start) catch _ {}
+  _ = run.join(travel, next) catch _ {}
+}
+
+pub fn making_a_stop_returns(duration: Int, opens: Int, closes: Int) {
+  claim never panics
+  claim terminates
+
+  _ = Stop(duration, opens, closes) catch _ {}
+}
+
+pub fn summarizing_returns(stops: [Stop], legs: [Span]) {
+  require stops.size == legs.size + 1
+  claim never panics
+  claim terminates
+
+  _ = Run.of_stops(stops, legs) catch _ {}
+  _ = Route(stops, legs) catch _ {}
+}
+
+pub fn reading_a_route_returns(route: Route, at: Int) {
+  require 0 <= at < route.stops.size
+  claim never panics
+  claim terminates
+
+  _ = (route.summary(), route.beginning(at + 1), route.ending(at))
+}
+
+pub fn insertion_returns(edit route: Route, at: Int, travel_in: Int, stop: Stop, travel_out: Int) {
+  require 1 <= at < route.stops.size, travel_in >= 0, travel_out >= 0
+  claim never panics
+  claim terminates
+
+  _ = route.try_insert(at, travel_in, stop, travel_out) catch _ {}
+  route.insert(at, travel_in, stop, travel_out) catch _ {}
+}
+
+pub fn removal_returns(edit route: Route, from: Int, to: Int, travel: Int) {
+  require 1 <= from <= to < route.stops.size, travel >= 0
+  claim never panics
+  claim terminates
+
+  _ = route.try_remove(from, to, travel) catch _ {}
+  route.remove(from, to, travel) catch _ {}
+}
+
+pub fn replacement_returns(
+  edit route: Route,
+  from: Int,
+  to: Int,
+  run: Run,
+  stops: [Stop],
+  legs: [Span],
+) {
+  require 1 <= from <= to < route.stops.size, legs.size == stops.size + 1
+  claim never panics
+  claim terminates
+
+  _ = route.try_replace(from, to, legs[0], run, legs[stops.size]) catch _ {}
+  route.replace(from, to, stops, legs) catch _ {}
+}
