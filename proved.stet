@@ -43,6 +43,22 @@ pub proof fn joined_stops_are_summarized(
   summary_splits(a_stops + b_stops, a_legs + [travel] + b_legs, a_legs.size)
 }
 
+// Calls report Overflow just when a summary doesn't fit. That means that the stops' totals are too
+// large for an Int from the best start, and so from any. No lower limit is hidden in `fits`.
+pub proof fn only_huge_totals_overflow(stops: [Stop], legs: [Span], start: Int) {
+  require stops.size == legs.size + 1
+
+  spec summary = summary_of(stops, legs)
+  spec best = replay(stops, legs, summary.latest)
+  spec trip = replay(stops, legs, start)
+
+  claim summary.fits() == (max(best.duration, best.lateness) <= Int.max_value())
+  claim trip.duration >= best.duration and trip.lateness >= best.lateness
+
+  summary_predicts_replay(stops, legs, summary.latest)
+  summary_predicts_replay(stops, legs, start)
+}
+
 // `starting_at` gives what a replay of the stops would, whenever that fits.
 pub proof fn any_start_is_predicted(run: Run, stops: [Stop], legs: [Span], start: Int) {
   require run.summarizes(stops, legs), Int.min_value() <= start <= Int.max_value()
