@@ -1,6 +1,6 @@
 // Prepares and changes routes of a million stops that the packed loop gives up on again and again,
-// and makes a trial at every position. Each takes a fraction of a second, and would take minutes if
-// the time grew with the size squared.
+// and makes a trial and a join at every position. Each takes a fraction of a second, and would take
+// minutes if the time grew with the size squared.
 
 import time_windows { Route, Run, Span, Stop }
 
@@ -18,6 +18,7 @@ fn is_quick_and_right(name: Str, stops: [Stop]) -> Bool {
   var is_right = route.summary() == expected and route.beginning(size) == expected
   for at in 1..size {
     if route.try_remove(at, at, 0) != expected { is_right = false }
+    if route.beginning(at).join(0, route.ending(at)) != route.summary() { is_right = false }
   }
 
   elapsed = Clock.monotonic() - start

@@ -1,5 +1,5 @@
-// Prepares a route of a million stops, and tries an insertion at every position. That would take
-// hours if a trial replayed the stops.
+// Prepares a route of a million stops, and tries an insertion and a join at every position. That
+// would take hours if a trial, or reading a summary, replayed the stops.
 
 import time_windows { Route, Span, Stop }
 
@@ -16,6 +16,10 @@ fn main() -> u8 {
   for at in 1..size {
     run = route.try_insert(at, 2, extra, 3)
     if run.is_feasible() { feasible.push((at, run.duration, run.waiting)) }
+    if route.beginning(at).join(5, route.ending(at)) != route.summary() {
+      Log.line("the beginning and ending at {at} don't join to the route's summary")
+      return 1
+    }
   }
 
   if feasible == [(500_001, size * 20 - 10, (size - 2) * 5)] { return 0 }
