@@ -28,7 +28,7 @@ demo/main.stet is a small planner to start from, which books each of a plumber's
 
 ## Runs
 
-A run starts on arrival at its first stop, and ends when its last stop is done. An early arrival waits. A late one is taken to begin as the window closes, and the time that's won back counts as lateness, once.
+A run starts on arrival at its first stop, and ends when its last stop is done. An early arrival waits. A late one is taken to begin as the window closes, and the time that's won back counts as lateness, once. Later stops go on from that earlier time, so where there's lateness, the duration, waiting and finish can differ from a real clock's.
 
 | Field | Meaning |
 |-|-|
@@ -60,7 +60,7 @@ A run starts on arrival at its first stop, and ends when its last stop is done. 
 
 ## Speed
 
-Preparing or changing a route takes time in proportion to its size, as does `Run.of_stops`. The rest take constant time. A change is made in place, and where times fit in 32 bits, it only joins stops again until a window has absorbed it.
+Preparing or changing a route takes time in proportion to its size, as do `Run.of_stops`, comparing routes and using one as a key. The rest take constant time. A change is made in place, and where times fit in 32 bits, it only joins stops again until a window has absorbed it.
 
 A route is fastest and smallest, at 72 bytes a stop, when its times and totals fit in 32 bits. Larger ones give the same exact answers more slowly, as do stretches at either end of a route that have no opening time or no closing time.
 
@@ -93,17 +93,19 @@ These hold for all inputs. proved.stet has the laws, and src/replay.stet says wh
 - A change that returns leaves just the stops and legs that were asked for, and one that fails changes nothing.
 - Two routes are equal exactly when their stops and legs are.
 - Joining, `Run.of_stops`, `starting_at`, and preparing, trying and changing a route report `Overflow` exactly when the answer doesn't fit.
-- No call panics, apart from the caller's mistakes above, which are checked at run time, and running out of memory.
-- Joins and trials don't allocate, and preparing or changing a route always ends.
+- Every call ends, and none panics, apart from the caller's mistakes above, which are checked at run time, and running out of memory.
+- Joins and trials don't allocate. Stet checks that in this package's own build, and not in yours or in JavaScript.
 
-The proofs take the definitions in src/replay.stet as given, along with the claims of Stet's standard library.
+The proofs take as given the definitions in src/replay.stet, those of a changed route (`stops_with` and `legs_with` in src/route.stet), and the claims of Stet's standard library.
 
 These are only tested:
 
 - That those definitions mean what they should. tests/runs.tests compares summaries with a model that tries every start, a tick at a time.
+- That a side of a window that's left out is that end of Int's range.
+- That a program with `must not panic` and `must terminate` can use the package, in test/strict_importer.sh.
 - That a Map or a Set finds a route by an equal one.
-- That a trial takes constant time, and preparing or changing a route takes linear time. The scripts in test/ run routes of a million stops, including some whose times cross the limits of 32 bits.
-- That ordinary stops and trials take the fast 32-bit code, in src/packed.tests. The answers are proved whichever code gives them.
+- That a trial, a join and reading a route's summaries take constant time, and preparing or changing a route takes linear time. The scripts in test/ run routes of a million stops, including some whose times cross the limits of 32 bits.
+- That an ordinary route is kept in 32 bits, in src/route.tests, and that the fast code for those takes ordinary stops and trials, in src/packed.tests. The answers are proved whichever code gives them.
 - The demo.
 
 The tests also compare routes with the plain version in tests/plain.tests, near the limits of 32 and 64 bits. Times and memory are only measured, and so is the saving when a window absorbs a change.

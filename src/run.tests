@@ -30,6 +30,11 @@ test "time that's won back at one stop doesn't make the next one late" {
   expect late.join(5, Run(Stop(10, 35, 35))).lateness == 20
 }
 
+test "time that's won back at one stop may be waited out at the next" {
+  run = Run.of_stops([Stop(0, 100, 100), Stop(0, 0, 0), Stop(0, 50, 200)], [0, 0])
+  expect run.starting_at(100) == Outcome { duration: 50, waiting: 50, lateness: 100, finish: 50 }
+}
+
 test "windows with no limits join like any others" {
   free = Run(Stop(10))
   run = free.join(5, free).join(5, Run(Stop(0, 100, 120))).join(5, free)
