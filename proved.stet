@@ -56,7 +56,6 @@ pub proof fn only_huge_totals_overflow(stops: [Stop], legs: [Span], start: Int) 
   claim trip.duration >= best.duration and trip.lateness >= best.lateness
 
   summary_predicts_replay(stops, legs, summary.latest)
-  summary_predicts_replay(stops, legs, start)
 }
 
 // `starting_at` gives what a replay of the stops would, whenever that fits.
