@@ -6,6 +6,7 @@ pub module
 
 must not panic
 
+import ./src/indexed
 import ./src/route
 import ./src/run
 import ./src/stop
@@ -19,3 +20,4 @@ pub type Outcome = run.Outcome
 pub type Overflow = run.Overflow
 
 pub type Route = route.Route
+pub type IndexedRoute = indexed.IndexedRoute
