@@ -50,7 +50,7 @@ pub fn Dice.new(seed: Int) -> Dice {
 pub fn Dice.roll(edit self, low: Int, high: Int) -> Int { low + @rng.below(high - low + 1) }
 
 pub fn Dice.span(edit self) -> Span {
-  if @roll(1, 60) == 1 { Int.max_value() } else { @roll(0, 6) * @unit }
+  if @roll(1, 20) == 1 { Int.max_value() } else { @roll(0, 6) * @unit }
 }
 
 pub fn Dice.spans(edit self, count: Size) -> List<Span> {
