@@ -186,6 +186,9 @@ pub fn Route.replace(edit self, from: Int, to: Int, stops: [Stop], legs: [Span])
   claim if succeeds { @stops == new_stops and @legs == new_legs } else { self == old self }
   claim terminates
 
+  // This follows from the above, but is short enough for an importer's `must not panic` to use.
+  claim @stops.size == (old @stops).size + if succeeds { stops.size - (to - from) } else { 0 }
+
   // The changed route is summarized first, so that a failure changes nothing.
   var run = @beginning(from)
   for i, stop in stops {

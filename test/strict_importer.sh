@@ -16,7 +16,7 @@ cat > src/main.stet <<'END'
 must not panic
 must terminate
 
-import local/time_windows { Route, Run, Stop }
+import local/time_windows { IndexedRoute, Route, Run, Stop }
 
 fn main() {
   stop = Stop(5, 0, 100)
@@ -32,6 +32,26 @@ fn main() {
   route.insert(1, 1, stop, 1)
   if route.stops.size > 2 { route.replace(1, 2, [stop], [2, 2]) }
   if route.stops.size > 2 { route.remove(1, 2, 1) }
+
+  var one = IndexedRoute(route), two = IndexedRoute(route)
+  rearrange(edit one, edit two, stop)
+}
+
+fn rearrange(edit one: IndexedRoute, edit two: IndexedRoute, stop: Stop) {
+  if one.size() < 4 or two.size() < 3 { return }
+  _ = (one.stretch(0, 2), one.stretch_backwards(0, 2))
+  _ = (one.try_reverse(1, 3, 1, 1), one.try_move(1, 2, 3, [1, 1, 1]))
+  _ = one.try_swap(1, 2, 2, 3, [1, 1, 1])
+  _ = one.try_exchange(1, 2, [1], two, 1, 1, [1, 1])
+  _ = one.try_swap_tails(1, 1, two, 1, 1)
+  one.insert(1, 1, stop, 1)
+  if one.size() > 3 { one.replace(1, 2, [stop], [2, 2]) }
+  if one.size() > 3 { one.remove(1, 2, 1) }
+  if one.size() > 3 { one.reverse(1, 3, 1, 1) }
+  if one.size() > 3 { one.move(1, 2, 3, [1, 1, 1]) }
+  if one.size() > 3 { one.swap(1, 2, 2, 3, [1, 1, 1]) }
+  if one.size() > 3 { one.exchange(1, 2, [1], edit two, 1, 1, [1, 1]) }
+  if one.size() > 1 and two.size() > 1 { one.swap_tails(1, 1, edit two, 1, 1) }
 }
 END
 
