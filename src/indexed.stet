@@ -1,10 +1,12 @@
 // A route whose stretches are prepared too, so that any of them can be read, and a rearrangement
 // can be tried, in logarithmic time.
 
-import ./route { Route }
+import ./exact { summary_of }
+import ./piece { Piece, any_part_fits }
+import ./route { Route, stops_and_legs_decide_the_rest }
 import ./run { Overflow, Run }
 import ./stop { Span, Stop }
-import ./stretches { Stretches }
+import ./stretches { Stretches, earlier_blocks_stay_right, right_stretches_are_equal }
 
 // This is a type of its own so that a plain Route pays nothing for it, and so that equal routes
 // can't differ in what has been prepared.
@@ -15,11 +17,15 @@ pub type IndexedRoute {
   forwards: Stretches,
   backwards: Stretches,
 } where forwards.size() == route.stops.size and backwards.size() == route.stops.size
+  claim @forwards.is_right(:forwards, @route.stops, @route.legs, @route.stops.size)
+  claim @backwards.is_right(:backwards, @route.stops, @route.legs, @route.stops.size)
 
 pub IndexedRoute is Equal
 
 // Prepares a route's stretches, in linear time.
 pub fn IndexedRoute.new(take route: Route) -> IndexedRoute {
+  claim result.route == old route
+
   forwards = Stretches(:forwards, route.stops, route.legs)
   backwards = Stretches(:backwards, route.stops, route.legs)
   IndexedRoute { route, forwards, backwards }
@@ -31,16 +37,29 @@ pub inline fn IndexedRoute.size(self) -> Int { @route.stops.size }
 // The summary of `stops[from..to]`.
 pub fn IndexedRoute.stretch(self, from: Int, to: Int) -> Run {
   require 0 <= from < to <= @size()
+  claim result.exact() == whole(@route).part(from, to).summary()
+  claim never allocates
+
+  prove @route.summary().exact() == whole(@route).summary()
+  proof any_part_fits(whole(@route), from, to)
 
   // This never fails, since the whole route fits. As in Prepared.update, an importer's
   // `must not panic` would refuse a `panic` here.
-  @forwards.run(:forwards, @route.stops, @route.legs, from, to - 1) catch _ { Run.empty() }
+  @forwards.run(:forwards, @route.stops, @route.legs, from, to - 1) catch _ {
+    prove false
+    Run.empty()
+  }
 }
 
 // The summary of `stops[from..to]` in the opposite order, with the same legs between them. That
 // only suits travel that takes as long each way.
 pub fn IndexedRoute.stretch_backwards(self, from: Int, to: Int) -> Run fails Overflow {
   require 0 <= from < to <= @size()
+  spec summary = whole(@route).part(from, to).backwards().summary()
+
+  claim fails == not summary.fits()
+  claim if succeeds { result.exact() == summary }
+  claim never allocates
 
   @backwards.run(:backwards, @route.stops, @route.legs, from, to - 1)
 }
@@ -49,6 +68,11 @@ pub fn IndexedRoute.stretch_backwards(self, from: Int, to: Int) -> Run fails Ove
 pub fn IndexedRoute.insert(edit self, at: Int, travel_in: Span, stop: Stop, travel_out: Span)
     fails Overflow {
   require 1 <= at < @size()
+  spec stops = (old @route).stops_with(at, at, [stop])
+  spec legs = (old @route).legs_with(at, at, [travel_in, travel_out])
+
+  claim fails == not summary_of(stops, legs).fits()
+  claim if succeeds { @route.stops == stops and @route.legs == legs } else { self == old self }
 
   @replace(at, at, [stop], [travel_in, travel_out])
 }
@@ -56,6 +80,11 @@ pub fn IndexedRoute.insert(edit self, at: Int, travel_in: Span, stop: Stop, trav
 // Makes the change that `route.try_remove` describes.
 pub fn IndexedRoute.remove(edit self, from: Int, to: Int, travel: Span) fails Overflow {
   require 1 <= from <= to < @size()
+  spec stops = (old @route).stops_with(from, to, [])
+  spec legs = (old @route).legs_with(from, to, [travel])
+
+  claim fails == not summary_of(stops, legs).fits()
+  claim if succeeds { @route.stops == stops and @route.legs == legs } else { self == old self }
 
   @replace(from, to, [], [travel])
 }
@@ -64,8 +93,23 @@ pub fn IndexedRoute.remove(edit self, from: Int, to: Int, travel: Span) fails Ov
 pub fn IndexedRoute.replace(edit self, from: Int, to: Int, stops: [Stop], legs: [Span])
     fails Overflow {
   require 1 <= from <= to < @size(), legs.size == stops.size + 1
+  spec new_stops = (old @route).stops_with(from, to, stops)
+  spec new_legs = (old @route).legs_with(from, to, legs)
+
+  claim fails == not summary_of(new_stops, new_legs).fits()
+  claim if succeeds {
+    @route.stops == new_stops and @route.legs == new_legs
+  } else {
+    self == old self
+  }
 
   @route.replace(from, to, stops, legs)
+
+  proof {
+    earlier_blocks_stay_right(@forwards, :forwards, whole(old @route), whole(@route), from)
+    earlier_blocks_stay_right(@backwards, :backwards, whole(old @route), whole(@route), from)
+  }
+
   @forwards.update(:forwards, @route.stops, @route.legs, from)
   @backwards.update(:backwards, @route.stops, @route.legs, from)
 }
@@ -292,4 +336,17 @@ fn with_tail(route: Route, from: Int, travel: Span, giver: Route, giver_from: In
     route.stops[..from] + giver.stops[giver_from..],
     route.legs[..from - 1] + [travel] + giver.legs[giver_from..],
   )
+}
+
+// The claims are written in terms of these definitions, which are never compiled.
+
+pub spec fn whole(route: Route) -> Piece { Piece { stops: route.stops, legs: route.legs } }
+
+pub proof fn stops_and_legs_decide_the_index(a: IndexedRoute, b: IndexedRoute) {
+  require a.route.stops == b.route.stops, a.route.legs == b.route.legs
+  claim a == b
+
+  stops_and_legs_decide_the_rest(a.route, b.route)
+  right_stretches_are_equal(a.forwards, b.forwards, :forwards, a.route.stops, a.route.legs)
+  right_stretches_are_equal(a.backwards, b.backwards, :backwards, a.route.stops, a.route.legs)
 }

@@ -4,6 +4,8 @@
 // two and itself. Otherwise it's just that stop. So the sizes go 1, 1, 3, 1, 1, 3, 7, 1 and so on,
 // like the jumps in Myers's random-access stack (1983).
 
+import ./exact { Summary, summary_of, summary_of_stop }
+import ./piece { Piece, summaries_join }
 import ./run { Overflow, Run }
 import ./stop { Span, Stop }
 
@@ -30,6 +32,7 @@ pub Stretches is Equal
 pub fn Stretches.new(direction: Direction, stops: [Stop], legs: [Span]) -> Stretches {
   require stops.size == legs.size + 1
   claim result.size() == stops.size
+  claim result.is_right(direction, stops, legs, stops.size)
 
   var stretches = Stretches { blocks: [] }
   stretches.update(direction, stops, legs, 0)
@@ -41,14 +44,18 @@ pub inline fn Stretches.size(self) -> Int { @blocks.size }
 // Follows a change that left the first `kept` stops, and the legs between them, as they were.
 pub fn Stretches.update(edit self, direction: Direction, stops: [Stop], legs: [Span], kept: Int) {
   require stops.size == legs.size + 1, 0 <= kept <= min(@size(), stops.size)
+  proved require @is_right(direction, stops, legs, kept)
   claim @size() == stops.size
+  claim @is_right(direction, stops, legs, stops.size)
 
   @blocks.truncate(kept)
   @blocks.reserve(stops.size - kept)
   for at in kept..stops.size {
     invariant @size() == at
+    invariant @is_right(direction, stops, legs, at)
 
     size = @next_size()
+    prove size == block_size(at)
     run: Run? = @run(direction, stops, legs, at + 1 - size, at) catch _ { none }
     @blocks.push(Block { size, run })
   }
@@ -72,12 +79,30 @@ pub inline fn Stretches.run(
   last: Int,
 ) -> Run fails Overflow {
   require stops.size == legs.size + 1, 0 <= from <= last < stops.size, last <= @size()
+  proved require @is_right(direction, stops, legs, last)
+  spec summary = direction.summary(stops, legs, from, last + 1)
 
+  claim fails == not summary.fits()
+  claim if succeeds { result.exact() == summary }
+  claim never allocates
+
+  proof one_stop(direction, stops, legs, last)
   var run = Run(stops[last]), start = last
   while start > from {
     decreases start
+    invariant from <= start <= last
+    invariant run.exact() == direction.summary(stops, legs, start, last + 1)
 
     block = @last_block(stops, from, start)
+    proof {
+      one_stop(direction, stops, legs, start - 1)
+      prove block.holds(direction.summary(stops, legs, start - block.size, start))
+      stretch_splits(direction, stops, legs, start - block.size, start, last + 1)
+      if from < start - block.size {
+        stretch_splits(direction, stops, legs, from, start - block.size, last + 1)
+      }
+    }
+
     run = direction.join(block.run else fail Overflow {}, legs[start - 1], run)
     start -= block.size
   }
@@ -91,4 +116,110 @@ inline fn Stretches.last_block(self, stops: [Stop], from: Int, to: Int) -> Block
 
   block = @blocks[to - 1]
   if block.size <= to - from { block } else { Block { size: 1, run: Run(stops[to - 1]) } }
+}
+
+// The claims are written in terms of these definitions, which are never compiled.
+
+// What `stops[from..to]` has to read as.
+pub spec fn Direction.summary(self, stops: [Stop], legs: [Span], from: Int, to: Int) -> Summary {
+  require stops.size == legs.size + 1, 0 <= from < to <= stops.size
+
+  part = Piece { stops, legs }.part(from, to)
+  match self {
+    :forwards => part.summary()
+    :backwards => part.backwards().summary()
+  }
+}
+
+// The size of the block that ends with stop `at`.
+spec fn block_size(at: Int) -> Int {
+  claim 1 <= result <= max(at + 1, 1)
+
+  if at <= 0 { return 1 }
+  last = block_size(at - 1)
+  if 2 * last <= at and block_size(at - 1 - last) == last { 2 * last + 1 } else { 1 }
+}
+
+spec fn Block.holds(self, summary: Summary) -> Bool {
+  if @run is some(run) { run.exact() == summary } else { not summary.fits() }
+}
+
+// Whether there are `count` blocks or more, and the first `count` are those of these stops and
+// legs.
+pub spec fn Stretches.is_right(
+  self,
+  direction: Direction,
+  stops: [Stop],
+  legs: [Span],
+  count: Int,
+) -> Bool {
+  stops.size == legs.size + 1 and count <= min(@size(), stops.size) and every at in 0..count {
+    @blocks[at].size == block_size(at)
+      and @blocks[at].holds(direction.summary(stops, legs, at + 1 - block_size(at), at + 1))
+  }
+}
+
+proof fn one_stop(direction: Direction, stops: [Stop], legs: [Span], at: Int) {
+  require stops.size == legs.size + 1, 0 <= at < stops.size
+  claim direction.summary(stops, legs, at, at + 1) == summary_of_stop(stops[at])
+}
+
+proof fn stretch_splits(
+  direction: Direction,
+  stops: [Stop],
+  legs: [Span],
+  from: Int,
+  cut: Int,
+  to: Int,
+) {
+  require stops.size == legs.size + 1, 0 <= from < cut < to <= stops.size
+
+  spec earlier = direction.summary(stops, legs, from, cut)
+  spec later = direction.summary(stops, legs, cut, to)
+
+  claim direction.summary(stops, legs, from, to) == match direction {
+    :forwards => earlier.then(legs[cut - 1], later)
+    :backwards => later.then(legs[cut - 1], earlier)
+  }
+
+  whole = Piece { stops, legs }
+  (first, second) = (whole.part(from, cut), whole.part(cut, to))
+  prove whole.part(from, to) == first.then(legs[cut - 1], second)
+  prove whole.part(from, to).backwards()
+    == second.backwards().then(legs[cut - 1], first.backwards())
+  summaries_join(first, legs[cut - 1], second)
+  summaries_join(second.backwards(), legs[cut - 1], first.backwards())
+}
+
+// A change leaves the blocks before it right.
+pub proof fn earlier_blocks_stay_right(
+  stretches: Stretches,
+  direction: Direction,
+  before: Piece,
+  after: Piece,
+  kept: Int,
+) {
+  require 1 <= kept <= min(before.stops.size, after.stops.size)
+  require before.part(0, kept) == after.part(0, kept)
+  require stretches.is_right(direction, before.stops, before.legs, before.stops.size)
+  claim stretches.is_right(direction, after.stops, after.legs, kept)
+
+  prove every at in 0..kept {
+    before.part(at + 1 - block_size(at), at + 1) == after.part(at + 1 - block_size(at), at + 1)
+  }
+}
+
+// The same stops and legs always have the same blocks.
+pub proof fn right_stretches_are_equal(
+  a: Stretches,
+  b: Stretches,
+  direction: Direction,
+  stops: [Stop],
+  legs: [Span],
+) {
+  require a.size() == stops.size, a.is_right(direction, stops, legs, stops.size)
+  require b.size() == stops.size, b.is_right(direction, stops, legs, stops.size)
+  claim a == b
+
+  prove every at in 0..stops.size { a.blocks[at] == b.blocks[at] }
 }
