@@ -3,6 +3,7 @@
 
 import ./exact { summary_of }
 import ./piece { Piece, any_part_fits }
+import ./rearranged { middle_is_replaced, moved, reversed, swap_splits, swapped }
 import ./route { Route, stops_and_legs_decide_the_rest }
 import ./run { Overflow, Run }
 import ./stop { Span, Stop }
@@ -119,7 +120,20 @@ pub fn IndexedRoute.replace(edit self, from: Int, to: Int, stops: [Stop], legs: 
 pub fn IndexedRoute.try_reverse(self, from: Int, to: Int, travel_in: Span, travel_out: Span) -> Run
     fails Overflow {
   require 1 <= from < to < @size()
+  spec changed = reversed(whole(@route), from, to, travel_in, travel_out)
 
+  claim fails == not changed.summary().fits()
+  claim if succeeds { result.exact() == changed.summary() }
+  claim never allocates
+
+  proof middle_is_replaced(
+    whole(@route),
+    from,
+    to,
+    travel_in,
+    whole(@route).part(from, to).backwards(),
+    travel_out,
+  )
   @route.try_replace(from, to, travel_in, @stretch_backwards(from, to), travel_out)
 }
 
@@ -127,6 +141,10 @@ pub fn IndexedRoute.try_reverse(self, from: Int, to: Int, travel_in: Span, trave
 pub fn IndexedRoute.reverse(edit self, from: Int, to: Int, travel_in: Span, travel_out: Span)
     fails Overflow {
   require 1 <= from < to < @size()
+  spec changed = reversed(whole(old @route), from, to, travel_in, travel_out)
+
+  claim fails == not changed.summary().fits()
+  claim if succeeds { whole(@route) == changed } else { self == old self }
 
   legs = [travel_in] + @route.legs[from..to - 1].reversed() + [travel_out]
   @replace(from, to, @route.stops[from..to].reversed(), legs)
@@ -147,8 +165,15 @@ pub fn IndexedRoute.try_swap(
   require 1 <= from < to < @size(), 1 <= other_from < other_to < @size()
   require to <= other_from or other_to <= from
   require seams.size == if to == other_from or other_to == from { 3 } else { 4 }
+  spec changed = swapped(whole(@route), from, to, other_from, other_to, seams)
+
+  claim fails == not changed.summary().fits()
+  claim if succeeds { result.exact() == changed.summary() }
+  claim never allocates
 
   (start, gap_from, gap_to, end) = in_order(from, to, other_from, other_to)
+  proof swap_splits(whole(@route), start, gap_from, gap_to, end, seams)
+
   var run = @stretch(gap_to, end)
   if gap_from < gap_to { run = run.join(seams[1], @stretch(gap_from, gap_to)) }
   run = run.join(seams[seams.size - 2], @stretch(start, gap_from))
@@ -167,6 +192,10 @@ pub fn IndexedRoute.swap(
   require 1 <= from < to < @size(), 1 <= other_from < other_to < @size()
   require to <= other_from or other_to <= from
   require seams.size == if to == other_from or other_to == from { 3 } else { 4 }
+  spec changed = swapped(whole(old @route), from, to, other_from, other_to, seams)
+
+  claim fails == not changed.summary().fits()
+  claim if succeeds { whole(@route) == changed } else { self == old self }
 
   (start, gap_from, gap_to, end) = in_order(from, to, other_from, other_to)
   var stops = copy @route.stops[gap_to..end]
@@ -192,6 +221,11 @@ inline fn in_order(from: Int, to: Int, other_from: Int, other_to: Int) -> (Int, 
 pub fn IndexedRoute.try_move(self, from: Int, to: Int, before: Int, seams: [Span]) -> Run
     fails Overflow {
   require 1 <= from < to < @size(), 1 <= before < from or to < before < @size(), seams.size == 3
+  spec changed = moved(whole(@route), from, to, before, seams)
+
+  claim fails == not changed.summary().fits()
+  claim if succeeds { result.exact() == changed.summary() }
+  claim never allocates
 
   // A stretch swaps places with the stops that it passes.
   if before < from { return @try_swap(before, from, from, to, seams) }
@@ -201,6 +235,10 @@ pub fn IndexedRoute.try_move(self, from: Int, to: Int, before: Int, seams: [Span
 // Makes the change that `try_move` describes. If it fails, nothing changes.
 pub fn IndexedRoute.move(edit self, from: Int, to: Int, before: Int, seams: [Span]) fails Overflow {
   require 1 <= from < to < @size(), 1 <= before < from or to < before < @size(), seams.size == 3
+  spec changed = moved(whole(old @route), from, to, before, seams)
+
+  claim fails == not changed.summary().fits()
+  claim if succeeds { whole(@route) == changed } else { self == old self }
 
   if before < from { return @swap(before, from, from, to, seams) }
   @swap(from, to, to, before, seams)

@@ -12,6 +12,12 @@ pub spec fn Piece.part(self, from: Int, to: Int) -> Piece {
   Piece { stops: @stops[from..to], legs: @legs[from..to - 1] }
 }
 
+pub spec fn Piece.tail(self, from: Int) -> Piece {
+  require 0 <= from < @stops.size
+
+  @part(from, @stops.size)
+}
+
 pub spec fn Piece.backwards(self) -> Piece {
   Piece { stops: @stops.reversed(), legs: @legs.reversed() }
 }
