@@ -2,8 +2,10 @@
 // can be tried, in logarithmic time.
 
 import ./exact { summary_of }
-import ./piece { Piece, any_part_fits }
-import ./rearranged { middle_is_replaced, moved, reversed, swap_splits, swapped }
+import ./piece { Piece, any_part_fits, summaries_join }
+import ./rearranged {
+  exchanged, middle_is_replaced, moved, reversed, swap_splits, swapped, with_tail,
+}
 import ./route { Route, stops_and_legs_decide_the_rest }
 import ./run { Overflow, Run }
 import ./stop { Span, Stop }
@@ -262,6 +264,17 @@ pub fn IndexedRoute.try_exchange(
   require from < to or other_from < other_to
   require seams.size == seams_around(other_from, other_to)
   require other_seams.size == seams_around(from, to)
+  spec one = whole(@route)
+  spec two = whole(other.route)
+  spec changed = exchanged(one, from, to, seams, two, other_from, other_to)
+  spec other_changed = exchanged(two, other_from, other_to, other_seams, one, from, to)
+
+  claim succeeds == (changed.summary().fits() and other_changed.summary().fits())
+  claim if succeeds {
+    result.0.exact() == changed.summary() and result.1.exact() == other_changed.summary()
+  }
+
+  claim never allocates
 
   (
     @try_taking(from, to, seams, other, other_from, other_to),
@@ -284,6 +297,17 @@ pub fn IndexedRoute.exchange(
   require from < to or other_from < other_to
   require seams.size == seams_around(other_from, other_to)
   require other_seams.size == seams_around(from, to)
+  spec one = whole(old @route)
+  spec two = whole(old other.route)
+  spec changed = exchanged(one, from, to, seams, two, other_from, other_to)
+  spec other_changed = exchanged(two, other_from, other_to, other_seams, one, from, to)
+
+  claim succeeds == (changed.summary().fits() and other_changed.summary().fits())
+  claim if succeeds {
+    whole(@route) == changed and whole(other.route) == other_changed
+  }
+
+  claim if fails { self == old self and other == old other }
 
   // If the trial passes, so will both of the replacements.
   _ = @try_exchange(from, to, seams, other, other_from, other_to, other_seams)
@@ -311,8 +335,18 @@ fn IndexedRoute.try_taking(
 ) -> Run fails Overflow {
   require 1 <= from <= to < @size(), 1 <= giver_from <= giver_to < giver.size()
   require seams.size == seams_around(giver_from, giver_to)
+  spec changed = exchanged(whole(@route), from, to, seams, whole(giver.route), giver_from, giver_to)
+
+  claim fails == not changed.summary().fits()
+  claim if succeeds { result.exact() == changed.summary() }
 
   if giver_from == giver_to { return @route.try_remove(from, to, seams[0]) }
+
+  proof {
+    given = whole(giver.route).part(giver_from, giver_to)
+    middle_is_replaced(whole(@route), from, to, seams[0], given, seams[1])
+  }
+
   @route.try_replace(from, to, seams[0], giver.stretch(giver_from, giver_to), seams[1])
 }
 
@@ -341,7 +375,20 @@ pub fn IndexedRoute.try_swap_tails(
   other_travel: Span,
 ) -> (Run, Run) fails Overflow {
   require 1 <= from < @size(), 1 <= other_from < other.size()
+  spec one = whole(@route)
+  spec two = whole(other.route)
+  spec changed = with_tail(one, from, travel, two, other_from)
+  spec other_changed = with_tail(two, other_from, other_travel, one, from)
 
+  claim succeeds == (changed.summary().fits() and other_changed.summary().fits())
+  claim if succeeds {
+    result.0.exact() == changed.summary() and result.1.exact() == other_changed.summary()
+  }
+
+  claim never allocates
+
+  proof summaries_join(one.part(0, from), travel, two.tail(other_from))
+  proof summaries_join(two.part(0, other_from), other_travel, one.tail(from))
   (
     @route.beginning(from).join(travel, other.route.ending(other_from)),
     other.route.beginning(other_from).join(other_travel, @route.ending(from)),
@@ -358,15 +405,26 @@ pub fn IndexedRoute.swap_tails(
   other_travel: Span,
 ) fails Overflow {
   require 1 <= from < @size(), 1 <= other_from < other.size()
+  spec one = whole(old @route)
+  spec two = whole(old other.route)
+  spec changed = with_tail(one, from, travel, two, other_from)
+  spec other_changed = with_tail(two, other_from, other_travel, one, from)
+
+  claim succeeds == (changed.summary().fits() and other_changed.summary().fits())
+  claim if succeeds {
+    whole(@route) == changed and whole(other.route) == other_changed
+  }
+
+  claim if fails { self == old self and other == old other }
 
   // `replace` can't change a last stop, so both routes are prepared afresh before either is stored.
-  changed = with_tail(@route, from, travel, other.route, other_from)
-  other_changed = with_tail(other.route, other_from, other_travel, @route, from)
-  self = IndexedRoute(changed)
-  other = IndexedRoute(other_changed)
+  route = prepare_with_tail(@route, from, travel, other.route, other_from)
+  other_route = prepare_with_tail(other.route, other_from, other_travel, @route, from)
+  self = IndexedRoute(route)
+  other = IndexedRoute(other_route)
 }
 
-fn with_tail(route: Route, from: Int, travel: Span, giver: Route, giver_from: Int) -> Route
+fn prepare_with_tail(route: Route, from: Int, travel: Span, giver: Route, giver_from: Int) -> Route
     fails Overflow {
   require 1 <= from < route.stops.size, 1 <= giver_from < giver.stops.size
 

@@ -54,6 +54,38 @@ pub spec fn swapped(
   }
 }
 
+// One of the two routes after an exchange, in which it gets the giver's `giver_from..giver_to`.
+pub spec fn exchanged(
+  route: Piece,
+  from: Int,
+  to: Int,
+  seams: [Span],
+  giver: Piece,
+  giver_from: Int,
+  giver_to: Int,
+) -> Piece {
+  require 1 <= from <= to < route.stops.size, 1 <= giver_from <= giver_to < giver.stops.size
+  require seams.size == if giver_from == giver_to { 1 } else { 2 }
+
+  if giver_from == giver_to { return route.part(0, from).then(seams[0], route.tail(to)) }
+  route.part(0, from)
+    .then(seams[0], giver.part(giver_from, giver_to))
+    .then(seams[1], route.tail(to))
+}
+
+// One of the two routes after their tails are swapped.
+pub spec fn with_tail(
+  route: Piece,
+  from: Int,
+  travel: Span,
+  giver: Piece,
+  giver_from: Int,
+) -> Piece {
+  require 1 <= from < route.stops.size, 1 <= giver_from < giver.stops.size
+
+  route.part(0, from).then(travel, giver.tail(giver_from))
+}
+
 pub proof fn middle_is_replaced(
   route: Piece,
   from: Int,
