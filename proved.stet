@@ -2,6 +2,7 @@
 // its proofs, and the package's users can't import it.
 
 import ./src/exact { summary_of, summary_predicts_replay, summary_splits }
+import ./src/indexed { IndexedRoute, stops_and_legs_decide_the_index }
 import ./src/replay {
   is_timetable, meets_every_window, replay, replay_follows_the_clock, replay_wins_back_least,
   time_taken, time_to_win_back,
@@ -279,4 +280,186 @@ pub fn replacement_returns(
 
   _ = route.try_replace(from, to, legs[0], run, legs[stops.size]) catch _ {}
   route.replace(from, to, stops, legs) catch _ {}
+}
+
+// The rest are about stretches. They make the real calls, and don't rest on how a rearrangement is
+// specified.
+
+// A reading is the summary that its stops and legs have when they're prepared afresh.
+pub fn reading_is_as_if_afresh(round: IndexedRoute, from: Int, to: Int) -> Bool {
+  require 0 <= from < to <= round.route.stops.size
+  claim result
+
+  (stops, legs) = (round.route.stops[from..to], round.route.legs[from..to - 1])
+  forwards: Run? = Route(stops, legs).summary() catch _ { none }
+  backwards: Run? = Route(stops.reversed(), legs.reversed()).summary() catch _ { none }
+  read_backwards: Run? = round.stretch_backwards(from, to) catch _ { none }
+  forwards == round.stretch(from, to) and backwards == read_backwards
+}
+
+pub fn history_makes_no_difference_to_an_index(a: IndexedRoute, b: IndexedRoute) -> Bool {
+  claim result
+
+  is_same = a.route.stops == b.route.stops and a.route.legs == b.route.legs
+  proof if is_same { stops_and_legs_decide_the_index(a, b) }
+  (a == b) == is_same
+}
+
+// No stop is lost, repeated or altered, and the first and the last stay put.
+spec fn keeps_every_stop(after: [Stop], before: [Stop]) -> Bool {
+  is_permutation(after, before)
+    and after.first() == before.first()
+    and after.last() == before.last()
+}
+
+// Each of these five tries a rearrangement and then makes it, and returns whether that gave what
+// was tried. Every call that README.md allows comes to an end without a panic, and keeps every
+// stop.
+pub fn reversal_is_safe(
+  edit round: IndexedRoute,
+  from: Int,
+  to: Int,
+  travel_in: Int,
+  travel_out: Int,
+) -> Bool {
+  require 1 <= from < to < round.route.stops.size, travel_in >= 0, travel_out >= 0
+  claim result and keeps_every_stop(round.route.stops, old round.route.stops)
+  claim never panics
+  claim terminates
+
+  tried: Run? = round.try_reverse(from, to, travel_in, travel_out) catch _ { none }
+  round.reverse(from, to, travel_in, travel_out) catch _ { return tried is none }
+  tried == round.route.summary()
+}
+
+pub fn move_is_safe(
+  edit round: IndexedRoute,
+  from: Int,
+  to: Int,
+  before: Int,
+  seams: [Span],
+) -> Bool {
+  require 1 <= from < to < round.route.stops.size, 1 <= before < round.route.stops.size
+  require not (from <= before <= to), seams.size == 3
+  claim result and keeps_every_stop(round.route.stops, old round.route.stops)
+  claim never panics
+  claim terminates
+
+  tried: Run? = round.try_move(from, to, before, seams) catch _ { none }
+  round.move(from, to, before, seams) catch _ { return tried is none }
+  tried == round.route.summary()
+}
+
+pub fn swap_is_safe(
+  edit round: IndexedRoute,
+  from: Int,
+  to: Int,
+  other_from: Int,
+  other_to: Int,
+  seams: [Span],
+) -> Bool {
+  require 1 <= from < to < round.route.stops.size,
+    1 <= other_from < other_to < round.route.stops.size
+  require max(from, other_from) >= min(to, other_to)
+  require seams.size == if max(from, other_from) == min(to, other_to) { 3 } else { 4 }
+  claim result and keeps_every_stop(round.route.stops, old round.route.stops)
+  claim never panics
+  claim terminates
+
+  tried: Run? = round.try_swap(from, to, other_from, other_to, seams) catch _ { none }
+  round.swap(from, to, other_from, other_to, seams) catch _ { return tried is none }
+  tried == round.route.summary()
+}
+
+pub fn exchange_is_safe(
+  edit a: IndexedRoute,
+  a_from: Int,
+  a_to: Int,
+  a_seams: [Span],
+  edit b: IndexedRoute,
+  b_from: Int,
+  b_to: Int,
+  b_seams: [Span],
+) -> Bool {
+  require 1 <= a_from <= a_to < a.route.stops.size, 1 <= b_from <= b_to < b.route.stops.size
+  require a_from < a_to or b_from < b_to
+  require a_seams.size == 1 + Int(b_from < b_to), b_seams.size == 1 + Int(a_from < a_to)
+  claim result
+  claim is_permutation(a.route.stops + b.route.stops, old a.route.stops + old b.route.stops)
+  claim never panics
+  claim terminates
+
+  tried: (Run, Run)? = a.try_exchange(a_from, a_to, a_seams, b, b_from, b_to, b_seams) catch _ {
+    none
+  }
+
+  a.exchange(a_from, a_to, a_seams, edit b, b_from, b_to, b_seams) catch _ { return tried is none }
+  tried == (a.route.summary(), b.route.summary())
+}
+
+pub fn swap_of_tails_is_safe(
+  edit a: IndexedRoute,
+  a_from: Int,
+  a_travel: Int,
+  edit b: IndexedRoute,
+  b_from: Int,
+  b_travel: Int,
+) -> Bool {
+  require 1 <= a_from < a.route.stops.size, 1 <= b_from < b.route.stops.size
+  require a_travel >= 0, b_travel >= 0
+  claim result
+  claim is_permutation(a.route.stops + b.route.stops, old a.route.stops + old b.route.stops)
+  claim never panics
+  claim terminates
+
+  tried: (Run, Run)? = a.try_swap_tails(a_from, a_travel, b, b_from, b_travel) catch _ { none }
+  a.swap_tails(a_from, a_travel, edit b, b_from, b_travel) catch _ { return tried is none }
+  tried == (a.route.summary(), b.route.summary())
+}
+
+// So do the other calls on an indexed route.
+pub fn indexing_and_reading_return(route: Route, from: Int, to: Int) {
+  require 0 <= from < to <= route.stops.size
+  claim never panics
+  claim terminates
+
+  round = IndexedRoute(route)
+  _ = round.stretch(from, to)
+  _ = round.stretch_backwards(from, to) catch _ {}
+}
+
+pub fn indexed_insertion_returns(
+  edit round: IndexedRoute,
+  at: Int,
+  travel_in: Int,
+  stop: Stop,
+  travel_out: Int,
+) {
+  require 1 <= at < round.route.stops.size, travel_in >= 0, travel_out >= 0
+  claim never panics
+  claim terminates
+
+  round.insert(at, travel_in, stop, travel_out) catch _ {}
+}
+
+pub fn indexed_removal_returns(edit round: IndexedRoute, from: Int, to: Int, travel: Int) {
+  require 1 <= from <= to < round.route.stops.size, travel >= 0
+  claim never panics
+  claim terminates
+
+  round.remove(from, to, travel) catch _ {}
+}
+
+pub fn indexed_replacement_returns(
+  edit round: IndexedRoute,
+  from: Int,
+  to: Int,
+  stops: [Stop],
+  legs: [Span],
+) {
+  require 1 <= from <= to < round.route.stops.size, legs.size == stops.size + 1
+  claim never panics
+  claim terminates
+
+  round.replace(from, to, stops, legs) catch _ {}
 }
