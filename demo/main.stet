@@ -1,13 +1,16 @@
-// Books a plumber's calls one at a time, each where it fits best, and prints the day.
+// Books a plumber's calls one at a time, each where it fits best, and prints the day. Then it
+// rearranges that round and a mate's, for as long as that makes them better.
 // Times are in minutes after midnight.
 
-import time_windows { Route, Run, Span, Stop }
+part improve
+
+import time_windows { IndexedRoute, Route, Run, Span, Stop }
 
 // The town is a grid, and a block takes a minute to drive.
 data Place { name: Text, east: u8, north: u8 }
 
 // The route only knows about times, so its places are kept beside it.
-type Day { places: List<Place>, route: Route }
+type Day { places: List<Place>, round: IndexedRoute }
 
 // Where a call could go, and what the day would then be like.
 data Slot { at: Int, travel_in: Span, travel_out: Span, run: Run }
@@ -24,7 +27,7 @@ fn Day.best_slot(self, place: Place, stop: Stop) -> Slot {
   for at in 1..@places.size {
     travel_in = travel(@places[at - 1], place)
     travel_out = travel(place, @places[at])
-    run = @route.try_insert(at, travel_in, stop, travel_out)
+    run = @round.route.try_insert(at, travel_in, stop, travel_out)
     if best is some(slot) and cost(slot.run) <= cost(run) { continue }
     best = Slot { at, travel_in, travel_out, run }
   }
@@ -39,17 +42,24 @@ fn Day.book(edit self, place: Place, stop: Stop) {
     return
   }
 
-  @route.insert(slot.at, slot.travel_in, stop, slot.travel_out)
+  @round.insert(slot.at, slot.travel_in, stop, slot.travel_out)
   @places.insert(slot.at, place)
 }
 
+// Puts a call after all the others, whether it fits there or not.
+fn Day.add_last(edit self, place: Place, stop: Stop) {
+  at = @places.size - 1
+  @round.insert(at, travel(@places[at - 1], place), stop, travel(place, @places[at]))
+  @places.insert(at, place)
+}
+
 fn Day.print(self) {
-  run = @route.summary()
+  run = @round.route.summary()
   Console.print("Leave between {clock(run.earliest_start)} and {clock(run.latest_start)}.")
   Console.print("The day takes {run.duration} minutes, with {run.waiting} of waiting.")
   for i, place in @places {
-    done = @route.beginning(i + 1).starting_at(run.earliest_start).finish
-    Console.print("  {clock(done - @route.stops[i].duration)}  {place.name}")
+    done = @round.route.beginning(i + 1).starting_at(run.earliest_start).finish
+    Console.print("  {clock(done - @round.route.stops[i].duration)}  {place.name}")
   }
 }
 
@@ -60,7 +70,8 @@ fn clock(minutes: Int) -> Text { "{(minutes / 60).zero_pad(2)}:{(minutes % 60).z
 fn main() {
   yard = Place { name: "the yard", east: 10, north: 10 }
   shift = Stop(0, opens: time(7), closes: time(17))
-  var day = Day { places: [yard, yard], route: Route([shift, shift], [0]) }
+  var day = Day { places: [yard, yard], round: IndexedRoute(Route([shift, shift], [0])) }
+  var mate = copy day
 
   day.book(Place { name: "the bakery", east: 25, north: 5 }, Stop(45, time(8), time(9, 30)))
   day.book(Place { name: "the school", east: 5, north: 30 }, Stop(60, time(11), time(12)))
@@ -68,4 +79,14 @@ fn main() {
   day.book(Place { name: "the farm", east: 60, north: 45 }, Stop(90, time(9), time(10)))
   day.book(Place { name: "the library", east: 0, north: 15 }, Stop(30, opens: time(12)))
   day.print()
+
+  mate.add_last(Place { name: "the hotel", east: 35, north: 30 }, Stop(30, time(13), time(15)))
+  mate.add_last(Place { name: "the dairy", east: 50, north: 40 }, Stop(45, time(8), time(11)))
+  mate.add_last(Place { name: "the mill", east: 5, north: 25 }, Stop(20, time(10), time(14)))
+  mate.add_last(Place { name: "the chapel", east: 45, north: 10 }, Stop(30, closes: time(12)))
+  mate.add_last(Place { name: "the garage", east: 20, north: 40 }, Stop(40, time(9), time(13)))
+  mate.add_last(Place { name: "the inn", east: 15, north: 0 }, Stop(25, time(8), time(10)))
+  improve(edit day, edit mate)
+  day.print()
+  mate.print()
 }

@@ -1,6 +1,6 @@
 import system { FakeLog, FakeStdout }
 
-test "the demo books four calls, and turns down the one that would be late" {
+test "the demo books four calls, turns down one that would be late, and improves two rounds" {
   var stdout = FakeStdout.new()
   code = with Console = edit stdout, Log = FakeLog.new() { main() }
   expect code == 0
@@ -14,5 +14,42 @@ test "the demo books four calls, and turns down the one that would be late" {
     "  11:00  the school",
     "  12:20  the library",
     "  13:05  the yard",
+    "With a mate's calls added as they came in: 775 minutes in all, and 585 late.",
+    "Reversed a stretch: 825 minutes in all, and 490 late.",
+    "Swapped two stretches: 705 minutes in all, and 485 late.",
+    "Moved a stretch: 785 minutes in all, and 410 late.",
+    "Swapped the rounds' tails: 805 minutes in all, and 320 late.",
+    "Exchanged stretches: 775 minutes in all, and 300 late.",
+    "Reversed a stretch: 775 minutes in all, and 290 late.",
+    "Swapped two stretches: 765 minutes in all, and 290 late.",
+    "Moved a stretch: 785 minutes in all, and 265 late.",
+    "Swapped the rounds' tails: 765 minutes in all, and 120 late.",
+    "Exchanged stretches: 735 minutes in all, and 120 late.",
+    "Reversed a stretch: 725 minutes in all, and 35 late.",
+    "Swapped two stretches: 745 minutes in all, and 5 late.",
+    "Moved a stretch: 735 minutes in all, and 0 late.",
+    "Swapped the rounds' tails: 705 minutes in all, and 0 late.",
+    "Exchanged stretches: 685 minutes in all, and 0 late.",
+    "Moved a stretch: 675 minutes in all, and 0 late.",
+    "Exchanged stretches: 665 minutes in all, and 0 late.",
+    "Swapped the rounds' tails: 655 minutes in all, and 0 late.",
+    "Leave between 07:45 and 08:15.",
+    "The day takes 340 minutes, with 0 of waiting.",
+    "  07:45  the yard",
+    "  08:00  the inn",
+    "  08:40  the bakery",
+    "  09:45  the clinic",
+    "  11:00  the school",
+    "  12:05  the mill",
+    "  12:40  the library",
+    "  13:25  the yard",
+    "Leave between 09:00 and 09:20.",
+    "The day takes 315 minutes, with 0 of waiting.",
+    "  09:00  the yard",
+    "  09:35  the chapel",
+    "  10:40  the dairy",
+    "  11:55  the garage",
+    "  13:00  the hotel",
+    "  14:15  the yard",
   ]
 }
