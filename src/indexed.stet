@@ -45,10 +45,9 @@ pub fn IndexedRoute.stretch(self, from: Int, to: Int) -> Run {
 
   prove @route.summary().exact() == whole(@route).summary()
   proof any_part_fits(whole(@route), from, to)
-
-  // This never fails, since the whole route fits. As in Prepared.update, an importer's
-  // `must not panic` would refuse a `panic` here.
   @forwards.run(:forwards, @route.stops, @route.legs, from, to - 1) catch _ {
+    // This is never reached, since the whole route fits. As in Prepared.update, an importer's
+    // `must not panic` would refuse a `panic` here.
     prove false
     Run.empty()
   }
@@ -443,6 +442,10 @@ pub proof fn stops_and_legs_decide_the_index(a: IndexedRoute, b: IndexedRoute) {
   claim a == b
 
   stops_and_legs_decide_the_rest(a.route, b.route)
-  right_stretches_are_equal(a.forwards, b.forwards, :forwards, a.route.stops, a.route.legs)
-  right_stretches_are_equal(a.backwards, b.backwards, :backwards, a.route.stops, a.route.legs)
+
+  // A block's size depends only on its position, and not on the changes that led to it.
+  proof {
+    right_stretches_are_equal(a.forwards, b.forwards, :forwards, a.route.stops, a.route.legs)
+    right_stretches_are_equal(a.backwards, b.backwards, :backwards, a.route.stops, a.route.legs)
+  }
 }

@@ -86,16 +86,13 @@ pub inline fn Stretches.run(
   claim if succeeds { result.exact() == summary }
   claim never allocates
 
-  proof one_stop(direction, stops, legs, last)
   var run = Run(stops[last]), start = last
   while start > from {
     decreases start
-    invariant from <= start <= last
     invariant run.exact() == direction.summary(stops, legs, start, last + 1)
 
     block = @last_block(stops, from, start)
     proof {
-      one_stop(direction, stops, legs, start - 1)
       prove block.holds(direction.summary(stops, legs, start - block.size, start))
       stretch_splits(direction, stops, legs, start - block.size, start, last + 1)
       if from < start - block.size {
@@ -159,11 +156,6 @@ pub spec fn Stretches.is_right(
   }
 }
 
-proof fn one_stop(direction: Direction, stops: [Stop], legs: [Span], at: Int) {
-  require stops.size == legs.size + 1, 0 <= at < stops.size
-  claim direction.summary(stops, legs, at, at + 1) == summary_of_stop(stops[at])
-}
-
 proof fn stretch_splits(
   direction: Direction,
   stops: [Stop],
@@ -184,7 +176,6 @@ proof fn stretch_splits(
 
   whole = Piece { stops, legs }
   (first, second) = (whole.part(from, cut), whole.part(cut, to))
-  prove whole.part(from, to) == first.then(legs[cut - 1], second)
   prove whole.part(from, to).backwards()
     == second.backwards().then(legs[cut - 1], first.backwards())
   summaries_join(first, legs[cut - 1], second)
@@ -203,10 +194,6 @@ pub proof fn earlier_blocks_stay_right(
   require before.part(0, kept) == after.part(0, kept)
   require stretches.is_right(direction, before.stops, before.legs, before.stops.size)
   claim stretches.is_right(direction, after.stops, after.legs, kept)
-
-  prove every at in 0..kept {
-    before.part(at + 1 - block_size(at), at + 1) == after.part(at + 1 - block_size(at), at + 1)
-  }
 }
 
 // The same stops and legs always have the same blocks.
@@ -220,6 +207,4 @@ pub proof fn right_stretches_are_equal(
   require a.size() == stops.size, a.is_right(direction, stops, legs, stops.size)
   require b.size() == stops.size, b.is_right(direction, stops, legs, stops.size)
   claim a == b
-
-  prove every at in 0..stops.size { a.blocks[at] == b.blocks[at] }
 }
