@@ -24,7 +24,7 @@ fn main() {
 }
 ```
 
-demo/main.stet is a small planner to start from, which books each of a plumber's calls where it fits best.
+demo/main.stet is a small planner to start from, which books each of a plumber's calls where it fits best, and then improves two rounds by rearranging them.
 
 ## Runs
 
@@ -52,17 +52,66 @@ A run starts on arrival at its first stop, and ends when its last stop is done. 
 
 | Call | What it gives |
 |-|-|
-| `summary()`, `beginning(to)`, `ending(from)` | The run of all the stops, of `stops[..to]` or of `stops[from..]`. To try swapping two routes' tails, join one's beginning to the other's ending. |
+| `summary()`, `beginning(to)`, `ending(from)` | The run of all the stops, of `stops[..to]` or of `stops[from..]`. |
 | `try_insert(at, travel_in, stop, travel_out)` | The run with a stop inserted before `stops[at]`. |
 | `try_remove(from, to, travel)` | The run without `stops[from..to]`. |
 | `try_replace(from, to, travel_in, run, travel_out)` | The run with another run in place of `stops[from..to]`. |
 | `insert(…)`, `remove(…)`, `replace(from, to, stops, legs)` | These make the change. For `replace`, `legs` has the travel into, between and out of the new stops. |
 
+## Rearranging stretches
+
+A stretch is one or more consecutive stops, `stops[from..to]`. To read or rearrange stretches, prepare them first with `IndexedRoute(route)`.
+
+```stet
+import local/time_windows { IndexedRoute, Route, Stop }
+
+fn main() {
+  depot = Stop(0, 0, 300)
+  (a, b, c, e) = (Stop(10, 20, 40), Stop(10, 100, 120), Stop(10, 50, 70), Stop(10, 130, 200))
+  var one = IndexedRoute(Route([depot, a, b, c, e, depot], [10, 11, 12, 13, 14]))
+  Console.print("{one.stretch(1, 4).lateness} {one.stretch_backwards(1, 4).lateness}")  // 52 81
+
+  // Move c to before b. It takes 15 from a to c, 16 from c to b, and 17 from b to e.
+  if one.try_move(3, 4, 2, [15, 16, 17]).is_feasible() { one.move(3, 4, 2, [15, 16, 17]) }
+  Console.print("{one.route.summary().duration}")  // 124
+
+  // Give b to an empty round. It takes 13 from c to e, and 20 each way between the depot and b.
+  var two = IndexedRoute(Route([depot, depot], [0]))
+  (shorter, longer) = one.try_exchange(3, 4, [13], two, 1, 1, [20, 20])
+  if shorter.is_feasible() and longer.is_feasible() {
+    one.exchange(3, 4, [13], edit two, 1, 1, [20, 20])
+  }
+
+  Console.print("{one.size()} {two.size()}")  // 5 3
+}
+```
+
+| Call | What it gives |
+|-|-|
+| `stretch(from, to)` | The run of `stops[from..to]`, which may have the route's first and last stops. |
+| `stretch_backwards(from, to)` | The run of those stops in the opposite order, with the same legs between them. **This suits only travel that takes as long each way,** and so does reversing. |
+| `route`, `size()` | The Route, to read and to try its own changes on, and the number of its stops. |
+| `insert(…)`, `remove(…)`, `replace(…)` | These make a Route's changes. Every change keeps the stretches up to date. |
+
+Each of these five makes a change, even one that leaves lateness. With `try_` before its name, it changes nothing and gives the changed route's summary, or a pair of them for two routes.
+
+| Call | What it does |
+|-|-|
+| `move(from, to, before, seams)` | Moves a stretch, earlier or later, to before the stop that's now `stops[before]`. There are three seams. |
+| `swap(from, to, other_from, other_to, seams)` | Swaps two stretches, given in either order. There are three seams if they're next to each other, and otherwise four. |
+| `reverse(from, to, travel_in, travel_out)` | Reverses a stretch, as `stretch_backwards` reads it. |
+| `exchange(from, to, seams, edit other, other_from, other_to, other_seams)` | Exchanges a stretch of each route. One of the two may be empty, with `from == to`. A route has two seams if it gets any stops, and otherwise one. |
+| `swap_tails(from, travel, edit other, other_from, other_travel)` | Swaps `stops[from..]` with the other route's tail, last stops and all. `travel` leads into this route's new tail, and `other_travel` into the other's. |
+
+A seam is where two cut ends are put together. Give the travel time across each of a route's seams, **in the order that they come in the changed route.** Every other leg stays with its two stops. A route's first stop always stays put, and only `swap_tails` moves its last. For two routes that are in one list, make the change inside the list's `edit_two`.
+
 ## Speed
 
-Preparing or changing a route takes time in proportion to its size, as do `Run.of_stops`, comparing routes and using one as a key. The rest take constant time. A change is made in place, and where times fit in 32 bits, it only joins stops again until a window has absorbed it.
+Preparing or changing a route takes time in proportion to its size, as do `Run.of_stops`, comparing routes and using one as a key. The rest of a Run's and a Route's calls take constant time. A change is made in place, and where times fit in 32 bits, it only joins stops again until a window has absorbed it.
 
 A route is fastest and smallest, at 72 bytes a stop, when its times and totals fit in 32 bits. Larger ones give the same exact answers more slowly, as do stretches at either end of a route that have no opening time or no closing time.
+
+Indexing a route, and any change to an indexed one, take time in proportion to the routes' sizes. Reading a stretch and trying a rearrangement take at most logarithmic time. The index takes another 112 bytes a stop, and a plain Route doesn't have one.
 
 These were measured on one x86-64 machine. The searches include the planner's own work.
 
@@ -72,12 +121,16 @@ These were measured on one x86-64 machine. The searches include the planner's ow
 | bench/search.stet | 10,000 steps on a round of 10,000 stops, each with 150 trials and one change | 0.09 s |
 | bench/search.stet `milliseconds` | The same two, with times that need 64 bits | 2.3 s and 0.5 s |
 | bench/main.stet | Trying an insertion and reading its whole summary, on a hundred stops or a million | 4.4 ns |
+| bench/stretches.stet | Reading a random stretch, on 1,000, 10,000 or a million stops | 80 ns, 130 ns or 1 µs |
+| bench/stretches.stet | Trying to move a random stretch, on the same | 140 ns, 250 ns or 2 µs |
+| bench/stretches.stet | Making that move, on the same | 13 µs, 130 µs or 17 ms |
 
 ## Failures
 
 - `Stop` fails with `InvalidStop` for a negative duration, or a window that closes before it opens.
-- A call fails with `Overflow` if its answer doesn't fit in an Int. There's no other limit on times.
-- A negative travel time, a position that's out of range, or a list of legs of the wrong size is the caller's mistake, and panics. Check a travel time that comes from outside with `Span.of(n)`.
+- A call fails with `Overflow` if its answer doesn't fit in an Int. There's no other limit on times. A refused change leaves its route as it was, or both routes if there are two. A stretch that's too large backwards makes nothing else fail.
+- A negative travel time, a position that's out of range, or a list of legs or seams of the wrong size is the caller's mistake, and panics. Check a travel time that comes from outside with `Span.of(n)`.
+- So are stretches that overlap, a move to inside the stretch or to where it already is (`from <= before <= to`), and an empty stretch, apart from one of the two in an exchange.
 
 ## What's proved
 
@@ -91,20 +144,24 @@ These hold for all inputs. proved.stet has the laws, and src/replay.stet says wh
 - A route's summary, beginnings and endings are the true summaries of their stops, however it has been changed and however large its times are. So all of the above holds of them.
 - `try_insert` and `try_remove` give the true summary of the changed route, and so does `try_replace`, for whichever stops its run summarizes. Making the change then gives just that summary, and fails just when the trial did.
 - A change that returns leaves just the stops and legs that were asked for, and one that fails changes nothing.
-- Two routes are equal exactly when their stops and legs are.
-- Joining, `Run.of_stops`, `starting_at`, and preparing, trying and changing a route report `Overflow` exactly when the answer doesn't fit.
+- A stretch reads, forwards or backwards, just as its stops and legs would if they were prepared afresh, whatever changes came before.
+- Trying any of the five rearrangements gives the true summary of each changed route. Making it then gives just that summary, and fails just when the trial did. If it fails, neither route changes.
+- A rearrangement never loses, repeats or alters a stop.
+- Two routes are equal exactly when their stops and legs are, and so are two indexed routes.
+- Joining, `Run.of_stops`, `starting_at`, reading a stretch backwards, and preparing, trying and changing a route report `Overflow` exactly when the answer doesn't fit. Indexing a route and reading a stretch forwards never fail.
 - Every call ends, and none panics, apart from the caller's mistakes above, which are checked at run time, and running out of memory.
-- Joins and trials don't allocate. Stet checks that in this package's own build, and not in yours or in JavaScript.
+- Joins, trials and readings of stretches don't allocate. Stet checks that in this package's own build, and not in yours or in JavaScript.
 
-The proofs take as given the definitions in src/replay.stet, those of a changed route (`stops_with` and `legs_with` in src/route.stet), and the claims of Stet's standard library.
+The proofs take as given the definitions in src/replay.stet, those of a changed route (`stops_with` and `legs_with` in src/route.stet, and src/piece.stet and src/rearranged.stet), and the claims of Stet's standard library.
 
 These are only tested:
 
-- That those definitions mean what they should. tests/runs.tests compares summaries with a model that tries every start, a tick at a time.
+- That those definitions mean what they should. tests/runs.tests compares summaries with a model that tries every start, a tick at a time. tests/within.tests and tests/between.tests compare rearrangements with a model that cuts routes into pieces.
+- That a caller's mistake with a stretch panics, in tests/mistakes.tests.
 - That a side of a window that's left out is that end of Int's range.
 - That a program with `must not panic` and `must terminate` can use the package, in test/strict_importer.sh.
 - That a Map or a Set finds a route by an equal one.
-- That a trial, a join and reading a route's summaries take constant time, and preparing or changing a route takes linear time. The scripts in test/ run routes of a million stops, including some whose times cross the limits of 32 bits.
+- That a Route's trials, a join and reading a route's summaries take constant time, that reading a stretch and trying a rearrangement take logarithmic time, and that preparing, indexing or changing a route takes linear time. src/stretches.tests counts the joins in every stretch of 512 stops. The scripts in test/ run routes of a million stops, including some whose times cross the limits of 32 bits.
 - That an ordinary route is kept in 32 bits, in src/route.tests, and that the fast code for those takes ordinary stops and trials, in src/packed.tests. The answers are proved whichever code gives them.
 - The demo.
 
