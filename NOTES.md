@@ -2,7 +2,8 @@
 
 ## Open questions about the spec
 
-None.
+- What should a shift do to a side of a window that has no limit, as in `Stop(0)`? The ticket doesn't say. That side keeps having no limit, and only the other side moves, so such a round can be shifted and shifted back. `opens` at the bottom of Int's range, or `closes` at the top, counts as no limit, whether it was left out or written.
+- What should a shift do if it takes a limit out of Int's range, or just onto the end that means no limit? No stop can hold that limit, and cutting it short would break rule 11. So the shift is refused with `Overflow`, even if the whole round's totals would fit. Rule 6 counts that window as a summary that doesn't fit.
 
 ## Rules that must always hold
 
@@ -11,10 +12,13 @@ None.
 3. Any start in the recommended range achieves the duration that the summary reports, and no start that meets every window does better.
 4. The waiting and the lateness that are reported are unavoidable: every start has at least that much, and a recommended start has just that much.
 5. A reading or a trial gives just the summary that those stops and legs would have if prepared afresh, whatever changes came before. Making a change gives the summary that its trial did, and is refused just when its trial is.
-6. No total is ever wrong because it's large. A call is refused as too large exactly when a summary that it gives doesn't fit, so a stretch that's too large backwards makes nothing else fail.
+6. No total is ever wrong because it's large. A call is refused as too large exactly when a summary that it gives doesn't fit, so a stretch that's too large backwards makes nothing else fail. For a shift, that includes each shifted window, which is the summary of its one stop.
 7. A rearrangement never loses, repeats or alters a stop. A refused change leaves every route as it was, both of them if there are two.
 8. Reading a stretch or trying a rearrangement takes at most logarithmic time, and making one at most linear time. A planner who uses neither pays nothing for them, in time or in memory.
 9. A program that says `must not panic` or `must terminate` can make every call.
+10. A shift never changes the order of the stops, a duration, a leg, or a window outside its stretch.
+11. Shifting a stretch, and then shifting it back by as much, leaves a round that's equal to the one before.
+12. Trying a shift takes at most time in proportion to the stretch's length, and making one in proportion to the round's size, whether or not its stretches are prepared.
 
 ## Other rules
 
@@ -24,3 +28,4 @@ None.
 - The "shortest" duration is among the starts that meet every window. For a run that isn't feasible, it's among all starts, with time won back.
 - A rearrangement takes one travel time for each seam, and never one that's ignored. Every other leg stays with its two stops.
 - A rearrangement that leaves lateness is allowed, and so is reversing a stretch of one stop, which only changes the legs on either side of it.
+- A shift goes by positions alone, so shifting the first stop doesn't shift the last, even if they're the same depot. A shift that leaves lateness is allowed, and so is a shift of 0.
