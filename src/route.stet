@@ -9,8 +9,8 @@ import ./run { Overflow, Run }
 import ./side { Side, part_fits_if_whole_does, summary_follows }
 import ./stop { Span, Stop }
 
-// Changes are made between the first stop and the last, which are usually the depot, or the start
-// and end of the working day.
+// Stops are added and removed between the first stop and the last, which are usually the depot, or
+// the start and end of the working day.
 pub type Route {
   pub readonly stops: List<Stop>,
 
@@ -210,6 +210,35 @@ pub fn Route.replace(edit self, from: Int, to: Int, stops: [Stop], legs: [Span])
 
   proof complete_summaries_are_right(@beginnings, :beginnings, @stops, @legs)
   proof complete_summaries_are_right(@endings, :endings, @stops, @legs)
+}
+
+// The summary that the route would have with the windows of `stops[from..to]` later by `offset`,
+// or earlier if that's negative. It takes time in proportion to the number of those stops.
+pub fn Route.try_shift(self, from: Int, to: Int, offset: Int) -> Run fails Overflow {
+  require 0 <= from < to <= @stops.size
+
+  var run = Run(shift_stop(@stops[from], offset))
+  if from > 0 { run = @beginning(from).join(@legs[from - 1], run) }
+  for at in from + 1..to {
+    run = run.join(@legs[at - 1], Run(shift_stop(@stops[at], offset)))
+  }
+
+  if to == @stops.size { return run }
+  run.join(@legs[to - 1], @ending(to))
+}
+
+// Makes the change that `try_shift` describes. If it fails, nothing changes.
+pub fn Route.shift(edit self, from: Int, to: Int, offset: Int) fails Overflow {
+  require 0 <= from < to <= @stops.size
+
+  // `replace` can't change a first or last stop, so the route is prepared afresh.
+  var stops = copy @stops
+  for at in from..to { stops[at] = shift_stop(@stops[at], offset) }
+  self = Route(stops, copy @legs)
+}
+
+inline fn shift_stop(stop: Stop, offset: Int) -> Stop fails Overflow {
+  stop.shifted(offset) else fail Overflow {}
 }
 
 // The claims are written in terms of these definitions, which are never compiled.

@@ -1,0 +1,102 @@
+// Shifts the windows of stretches.
+
+import time_windows { Overflow, Route, Stop }
+import ./rounds { huge, numbers, round_one }
+
+const bottom = Int.min_value()
+const top = Int.max_value()
+
+// Tries the shift, and then makes it.
+fn shifted(take route: Route, from: Int, to: Int, offset: Int) -> Route {
+  tried = route.try_shift(from, to, offset)
+  route.shift(from, to, offset)
+  expect route.summary() == tried
+  route
+}
+
+fn expect_refused(route: Route, from: Int, to: Int, offset: Int) {
+  var changed = copy route
+  expect changed.try_shift(from, to, offset) fails Overflow {}
+  expect changed.shift(from, to, offset) fails Overflow {}
+  expect changed == route
+}
+
+fn window(stop: Stop) -> (Int, Int) { (stop.opens, stop.closes) }
+
+test "a whole round is shifted to the next day, and back" {
+  route = shifted(round_one().route, 0, 6, 1440)
+  expect window(route.stops[1]) == (1460, 1480)
+  expect window(route.stops[0]) == (1440, 1740) and window(route.stops[5]) == (1440, 1740)
+  expect numbers(route.summary()) == (176, 76, 52, 1470, 1470)
+  expect shifted(route, 0, 6, -1440) == round_one().route
+}
+
+test "a round can be shifted to negative times" {
+  route = shifted(round_one().route, 0, 6, -1000)
+  expect window(route.stops[1]) == (-980, -960)
+  expect numbers(route.summary()) == (176, 76, 52, -970, -970)
+}
+
+test "putting C back makes the round feasible" {
+  route = shifted(round_one().route, 3, 4, 70)
+  expect window(route.stops[3]) == (120, 140)
+  expect route.summary().is_feasible()
+  expect numbers(route.summary()) == (139, 39, 0, 30, 30)
+}
+
+test "bringing A and B forward is allowed, though it leaves lateness" {
+  route = shifted(round_one().route, 1, 3, -30)
+  expect window(route.stops[1]) == (-10, 10) and window(route.stops[2]) == (70, 90)
+  expect numbers(route.summary()) == (176, 76, 22, 0, 0)
+}
+
+test "the first and last stops are shifted apart, though they're the same depot" {
+  first = shifted(round_one().route, 0, 1, 35)
+  expect window(first.stops[0]) == (35, 335) and window(first.stops[5]) == (0, 300)
+  expect numbers(first.summary()) == (176, 76, 57, 35, 35)
+
+  last = shifted(round_one().route, 5, 6, -150)
+  expect window(last.stops[0]) == (0, 300) and window(last.stops[5]) == (-150, 150)
+  expect numbers(last.summary()) == (176, 76, 56, 30, 30)
+}
+
+test "a shift of 0 changes nothing" {
+  expect shifted(round_one().route, 2, 5, 0) == round_one().route
+}
+
+test "a route of one stop can be shifted" {
+  expect shifted(Route([Stop(5, 0, 9)], []), 0, 1, 3) == Route([Stop(5, 3, 12)], [])
+}
+
+test "a side of a window that has no limit still has none" {
+  offset = each(1440, -1440)
+  route = Route([Stop(0), Stop(5, closes: 60), Stop(5, opens: 90), Stop(0)], [0, 7, 0])
+  changed = shifted(route, 0, 4, offset)
+  expect changed.stops
+    == [Stop(0), Stop(5, closes: 60 + offset), Stop(5, opens: 90 + offset), Stop(0)]
+  expect shifted(changed, 0, 4, -offset) == route
+}
+
+test "a limit can't leave Int's range, or land where it would mean no limit" {
+  route = Route([Stop(0, -9, 9), Stop(0, bottom + 5, top - 5)], [0])
+  expect_refused(route, 0, 2, each(5, 6, top, -5, -6, bottom))
+}
+
+test "a limit can go as far as a stop can hold it, and back" {
+  (stop, offset, expected) = each(
+    (Stop(0, bottom + 5, top - 5), 4, (bottom + 9, top - 1)),
+    (Stop(0, bottom + 5, top - 5), -4, (bottom + 1, top - 9)),
+    (Stop(0, opens: 0), top, (top, top)),
+    (Stop(0, closes: -1), -top, (bottom, bottom)),
+  )
+  changed = shifted(Route([stop], []), 0, 1, offset)
+  expect window(changed.stops[0]) == expected
+  expect shifted(changed, 0, 1, -offset) == Route([stop], [])
+}
+
+test "a shift whose windows fit is refused if its waiting or lateness doesn't" {
+  route = Route([Stop(0, -4 * huge, -4 * huge), Stop(0, 4 * huge, 4 * huge)], [0])
+  expect_refused(route, 1, 2, 2 * huge)
+  expect_refused(Route(route.stops.reversed(), [0]), 0, 1, 2 * huge)
+  expect shifted(route, 0, 2, 2 * huge).summary().waiting == 8 * huge
+}
