@@ -14,7 +14,7 @@ import ./stretches { Stretches, earlier_blocks_stay_right, right_stretches_are_e
 // This is a type of its own so that a plain Route pays nothing for it, and so that equal routes
 // can't differ in what has been prepared.
 pub type IndexedRoute {
-  // Read the stops and the summary here, and try insertions, removals and replacements.
+  // Read the stops and the summary here, and try insertions, removals, replacements and shifts.
   pub readonly route: Route,
 
   forwards: Stretches,
@@ -112,6 +112,15 @@ pub fn IndexedRoute.replace(edit self, from: Int, to: Int, stops: [Stop], legs: 
     earlier_blocks_stay_right(@backwards, :backwards, whole(old @route), whole(@route), from)
   }
 
+  @forwards.update(:forwards, @route.stops, @route.legs, from)
+  @backwards.update(:backwards, @route.stops, @route.legs, from)
+}
+
+// Makes the change that `route.try_shift` describes. If it fails, nothing changes.
+pub fn IndexedRoute.shift(edit self, from: Int, to: Int, offset: Int) fails Overflow {
+  require 0 <= from < to <= @size()
+
+  @route.shift(from, to, offset)
   @forwards.update(:forwards, @route.stops, @route.legs, from)
   @backwards.update(:backwards, @route.stops, @route.legs, from)
 }

@@ -231,6 +231,9 @@ pub fn Route.try_shift(self, from: Int, to: Int, offset: Int) -> Run fails Overf
 pub fn Route.shift(edit self, from: Int, to: Int, offset: Int) fails Overflow {
   require 0 <= from < to <= @stops.size
 
+  // As in `replace`, this is short enough for an importer's `must not panic` to use.
+  claim @stops.size == (old @stops).size
+
   // `replace` can't change a first or last stop, so the route is prepared afresh.
   var stops = copy @stops
   for at in from..to { stops[at] = shift_stop(@stops[at], offset) }

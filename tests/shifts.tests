@@ -1,24 +1,29 @@
 // Shifts the windows of stretches.
 
-import time_windows { Overflow, Route, Stop }
-import ./rounds { huge, numbers, round_one }
+import time_windows { IndexedRoute, Overflow, Route, Stop }
+import ./pieces { expect_summary }
+import ./plain { PlainRoute }
+import ./rounds { Dice, expect_same, huge, indexed, numbers, round_one }
 
 const bottom = Int.min_value()
 const top = Int.max_value()
 
-// Tries the shift, and then makes it.
+// Tries the shift, and then makes it, with the stretches prepared and without.
 fn shifted(take route: Route, from: Int, to: Int, offset: Int) -> Route {
+  var round = IndexedRoute(route)
   tried = route.try_shift(from, to, offset)
   route.shift(from, to, offset)
-  expect route.summary() == tried
+  round.shift(from, to, offset)
+  expect route.summary() == tried and round == IndexedRoute(route)
   route
 }
 
 fn expect_refused(route: Route, from: Int, to: Int, offset: Int) {
-  var changed = copy route
+  var changed = copy route, round = IndexedRoute(route)
   expect changed.try_shift(from, to, offset) fails Overflow {}
   expect changed.shift(from, to, offset) fails Overflow {}
-  expect changed == route
+  expect round.shift(from, to, offset) fails Overflow {}
+  expect changed == route and round == IndexedRoute(route)
 }
 
 fn window(stop: Stop) -> (Int, Int) { (stop.opens, stop.closes) }
@@ -64,6 +69,18 @@ test "a shift of 0 changes nothing" {
   expect shifted(round_one().route, 2, 5, 0) == round_one().route
 }
 
+test "stretches are read and rearranged with their shifted windows" {
+  var one = round_one()
+  expect numbers(one.route.try_shift(3, 4, 70)) == (139, 39, 0, 30, 30)
+  one.shift(3, 4, 70)
+  expect numbers(one.stretch(1, 4)) == (92, 39, 0, 40, 40)
+  expect numbers(one.stretch_backwards(1, 4)) == (53, 0, 123, 120, 120)
+
+  expect numbers(one.try_move(3, 4, 2, [15, 16, 17])) == (167, 55, 26, 30, 30)
+  one.move(3, 4, 2, [15, 16, 17])
+  expect numbers(one.route.summary()) == (167, 55, 26, 30, 30)
+}
+
 test "a route of one stop can be shifted" {
   expect shifted(Route([Stop(5, 0, 9)], []), 0, 1, 3) == Route([Stop(5, 3, 12)], [])
 }
@@ -99,4 +116,80 @@ test "a shift whose windows fit is refused if its waiting or lateness doesn't" {
   expect_refused(route, 1, 2, 2 * huge)
   expect_refused(Route(route.stops.reversed(), [0]), 0, 1, 2 * huge)
   expect shifted(route, 0, 2, 2 * huge).summary().waiting == 8 * huge
+}
+
+// The model works in wider numbers. It's none if a window or the summary doesn't fit.
+fn plainly_shifted(plain: PlainRoute, from: Int, to: Int, offset: Int) -> PlainRoute? {
+  var stops = copy plain.stops
+  for edit stop in stops[from..to] {
+    var opens = i128(stop.opens), closes = i128(stop.closes)
+    if stop.opens != bottom {
+      opens += offset
+      if not (bottom < opens <= top) { return none }
+    }
+
+    if stop.closes != top {
+      closes += offset
+      if not (bottom <= closes < top) { return none }
+    }
+
+    stop = Stop(stop.duration, Int(opens), Int(closes)) catch _ { panic("a window stays in order") }
+  }
+
+  PlainRoute(stops, plain.legs) catch _ { none }
+}
+
+// Returns whether the shift was made.
+fn compare(
+  edit round: IndexedRoute,
+  edit plain: PlainRoute,
+  from: Int,
+  to: Int,
+  offset: Int,
+) -> Bool {
+  expected = plainly_shifted(plain, from, to, offset) else {
+    expect_refused(round.route, from, to, offset)
+    return false
+  }
+
+  before = copy round.route
+  expect_summary(round.route.try_shift(from, to, offset), expected)
+  round.shift(from, to, offset)
+  expect_same(round, expected)
+  if offset != bottom { expect shifted(round.route, from, to, -offset) == before }
+  plain = expected
+  true
+}
+
+fn random_offset(edit dice: Dice) -> Int {
+  size = [dice.span(), dice.span(), 1 << 31, 1 << 62][dice.roll(0, 3)]
+  if dice.roll(0, 1) == 0 { size } else { -size }
+}
+
+test "shifts of every stretch of a short route agree with the model, one after another" {
+  set_time_limit(120s)
+  var made = 0, refused = 0
+  for seed in 0..200 {
+    var dice = Dice(seed)
+    var plain = dice.route(2 + seed % 7)
+    var round = indexed(plain)
+    for from in 0..plain.stops.size {
+      for to in from + 1..=plain.stops.size {
+        is_made = compare(edit round, edit plain, from, to, random_offset(edit dice))
+        if is_made { made += 1 } else { refused += 1 }
+      }
+    }
+  }
+
+  expect made > 1000 and refused > 200
+}
+
+test "shifts of a generated route agree with the model" (seed: u32, size: u8, offset: Int) {
+  var dice = Dice(seed)
+  var plain = dice.route(Int(size) % 40)
+  var round = indexed(plain)
+  for each_offset in [random_offset(edit dice), offset, random_offset(edit dice)] {
+    from = dice.roll(0, plain.stops.size - 1)
+    _ = compare(edit round, edit plain, from, dice.roll(from + 1, plain.stops.size), each_offset)
+  }
 }
