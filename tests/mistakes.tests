@@ -1,4 +1,5 @@
-// A caller's mistake in reading or rearranging a stretch panics, and never gives an answer.
+// A caller's mistake in reading, shifting or rearranging a stretch panics, and never gives an
+// answer.
 
 import sim
 import tasks
@@ -20,6 +21,21 @@ test "reading a stretch that's empty or out of range" {
   } else {
     expect_panic(() => { _ = round_one().stretch_backwards(from, to) })
   }
+}
+
+test "shifting a stretch that's empty or out of range, even by 0" {
+  (from, to) = each((2, 2), (0, 0), (6, 6), (3, 2), (-1, 2), (2, 7))
+  offset = each(0, 5)
+  call = each(0..3)
+  expect_panic(() => {
+    var one = round_one()
+    var route = copy one.route
+    match call {
+      0 => _ = route.try_shift(from, to, offset)
+      1 => route.shift(from, to, offset)
+      else => one.shift(from, to, offset)
+    }
+  })
 }
 
 test "reversing a stretch that's empty, or has an end of the route" {
