@@ -8,6 +8,7 @@ import ./rearranged {
 }
 import ./route { Route, stops_and_legs_decide_the_rest }
 import ./run { Overflow, Run }
+import ./shifted { shift_fits, shifted }
 import ./stop { Span, Stop }
 import ./stretches { Stretches, earlier_blocks_stay_right, right_stretches_are_equal }
 
@@ -119,8 +120,19 @@ pub fn IndexedRoute.replace(edit self, from: Int, to: Int, stops: [Stop], legs: 
 // Makes the change that `route.try_shift` describes. If it fails, nothing changes.
 pub fn IndexedRoute.shift(edit self, from: Int, to: Int, offset: Int) fails Overflow {
   require 0 <= from < to <= @size()
+  spec stops = shifted(old @route.stops, from, to, offset)
+  spec legs = old @route.legs
+
+  claim succeeds == shift_fits(old @route.stops, legs, from, to, offset)
+  claim if succeeds { @route.stops == stops and @route.legs == legs } else { self == old self }
 
   @route.shift(from, to, offset)
+
+  proof if from > 0 {
+    earlier_blocks_stay_right(@forwards, :forwards, whole(old @route), whole(@route), from)
+    earlier_blocks_stay_right(@backwards, :backwards, whole(old @route), whole(@route), from)
+  }
+
   @forwards.update(:forwards, @route.stops, @route.legs, from)
   @backwards.update(:backwards, @route.stops, @route.legs, from)
 }

@@ -6,6 +6,7 @@ import ./lists { splice }
 import ./packed { join_through }
 import ./prepared { Prepared, complete_sides_are_equal, complete_summaries_are_right }
 import ./run { Overflow, Run }
+import ./shifted { can_shift, shift_fits, shifted, shifted_stop }
 import ./side { Side, part_fits_if_whole_does, summary_follows }
 import ./stop { Span, Stop }
 
@@ -216,31 +217,63 @@ pub fn Route.replace(edit self, from: Int, to: Int, stops: [Stop], legs: [Span])
 // or earlier if that's negative. It takes time in proportion to the number of those stops.
 pub fn Route.try_shift(self, from: Int, to: Int, offset: Int) -> Run fails Overflow {
   require 0 <= from < to <= @stops.size
+  spec stops = shifted(@stops, from, to, offset)
+
+  claim succeeds == shift_fits(@stops, @legs, from, to, offset)
+  claim if succeeds { result.summarizes(stops, @legs) }
+  claim never allocates
 
   var run = Run(shift_stop(@stops[from], offset))
-  if from > 0 { run = @beginning(from).join(@legs[from - 1], run) }
+  if from > 0 {
+    proof summary_follows(:beginnings, stops, @legs, from)
+    proof part_fits_if_whole_does(:beginnings, stops, @legs, from)
+    run = @beginning(from).join(@legs[from - 1], run)
+  }
+
   for at in from + 1..to {
+    invariant run.exact() == Side.beginnings.summary(stops, @legs, at - 1)
+    invariant every done in from..at { can_shift(@stops[done], offset) }
+
+    proof summary_follows(:beginnings, stops, @legs, at)
+    proof part_fits_if_whole_does(:beginnings, stops, @legs, at)
     run = run.join(@legs[at - 1], Run(shift_stop(@stops[at], offset)))
   }
 
   if to == @stops.size { return run }
+  proof summary_splits(stops, @legs, to - 1)
   run.join(@legs[to - 1], @ending(to))
 }
 
 // Makes the change that `try_shift` describes. If it fails, nothing changes.
 pub fn Route.shift(edit self, from: Int, to: Int, offset: Int) fails Overflow {
   require 0 <= from < to <= @stops.size
+  spec new_stops = shifted(old @stops, from, to, offset)
+
+  claim succeeds == shift_fits(old @stops, old @legs, from, to, offset)
+  claim if succeeds { @stops == new_stops and @legs == old @legs } else { self == old self }
 
   // As in `replace`, this is short enough for an importer's `must not panic` to use.
   claim @stops.size == (old @stops).size
 
   // `replace` can't change a first or last stop, so the route is prepared afresh.
   var stops = copy @stops
-  for at in from..to { stops[at] = shift_stop(@stops[at], offset) }
+  for at in from..to {
+    invariant every done in from..at { can_shift(@stops[done], offset) }
+    invariant every i, stop in stops {
+      stop == if i < at { new_stops[i] } else { @stops[i] }
+    }
+
+    stops[at] = shift_stop(@stops[at], offset)
+  }
+
+  prove stops == new_stops
   self = Route(stops, copy @legs)
 }
 
 inline fn shift_stop(stop: Stop, offset: Int) -> Stop fails Overflow {
+  claim succeeds == can_shift(stop, offset)
+  claim if succeeds { result == shifted_stop(stop, offset) }
+
   stop.shifted(offset) else fail Overflow {}
 }
 

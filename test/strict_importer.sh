@@ -29,6 +29,8 @@ fn main() {
   _ = route.try_insert(1, 1, stop, 1)
   _ = route.try_replace(1, 1, 1, run, 1)
   _ = route.try_remove(1, 1, 1)
+  _ = route.try_shift(0, 2, 5)
+  route.shift(0, 2, 5)
   route.insert(1, 1, stop, 1)
   if route.stops.size > 2 { route.replace(1, 2, [stop], [2, 2]) }
   if route.stops.size > 2 { route.remove(1, 2, 1) }
@@ -45,6 +47,7 @@ fn rearrange(edit one: IndexedRoute, edit two: IndexedRoute, stop: Stop) {
   _ = one.try_exchange(1, 2, [1], two, 1, 1, [1, 1])
   _ = one.try_swap_tails(1, 1, two, 1, 1)
   one.insert(1, 1, stop, 1)
+  if one.size() > 3 { one.shift(0, 4, -5) }
   if one.size() > 3 { one.replace(1, 2, [stop], [2, 2]) }
   if one.size() > 3 { one.remove(1, 2, 1) }
   if one.size() > 3 { one.reverse(1, 3, 1, 1) }
