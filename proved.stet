@@ -9,6 +9,7 @@ import ./src/replay {
 }
 import ./src/route { Route, replacement_splits, stops_and_legs_decide_the_rest }
 import ./src/run { Run }
+import ./src/shifted { shifted }
 import ./src/stop { Span, Stop }
 
 // Three runs join to the same summary in either grouping. If one grouping overflows, so does the
@@ -282,7 +283,7 @@ pub fn replacement_returns(
   route.replace(from, to, stops, legs) catch _ {}
 }
 
-// The rest are about stretches. They make the real calls, and don't rest on how a rearrangement is
+// These are about stretches. They make the real calls, and don't rest on how a rearrangement is
 // specified.
 
 // A reading is the summary that its stops and legs have when they're prepared afresh.
@@ -462,4 +463,75 @@ pub fn indexed_replacement_returns(
   claim terminates
 
   round.replace(from, to, stops, legs) catch _ {}
+}
+
+// The rest are about shifts. They make the real calls, and don't rest on how a shift is specified.
+
+// Whether each stop is in its place with its duration, and each side of its window has moved by
+// just `offset` if it's in the stretch and has a limit, and otherwise not at all.
+spec fn moves_only_the_windows(
+  after: [Stop],
+  before: [Stop],
+  from: Int,
+  to: Int,
+  offset: Int,
+) -> Bool {
+  after.size == before.size and every at, stop in before {
+    moved = if from <= at < to { offset } else { 0 }
+    after[at].duration == stop.duration
+      and after[at].opens - stop.opens == (if stop.opens == Int.min_value() { 0 } else { moved })
+      and after[at].closes - stop.closes == (if stop.closes == Int.max_value() { 0 } else { moved })
+  }
+}
+
+// Tries a shift and then makes it, and returns whether it was made.
+pub fn shift_is_safe(edit route: Route, from: Int, to: Int, offset: Int) -> Bool {
+  require 0 <= from < to <= route.stops.size
+  claim result == ((old route).try_shift(from, to, offset) returns _)
+  claim if (old route).try_shift(from, to, offset) returns tried { route.summary() == tried }
+  claim if result {
+    moves_only_the_windows(route.stops, old route.stops, from, to, offset)
+  }
+
+  claim route.legs == old route.legs
+  claim if offset == 0 { result and route == old route }
+  claim never panics
+  claim terminates
+
+  _ = route.try_shift(from, to, offset) catch _ {}
+  route.shift(from, to, offset) catch _ { return false }
+  proof if offset == 0 { stops_and_legs_decide_the_rest(route, old route) }
+  true
+}
+
+// A shift that was made can always be shifted back, and that leaves the route as it was.
+pub fn shift_is_undone(take route: Route, from: Int, to: Int, offset: Int, back: Int) -> Bool {
+  require 0 <= from < to <= route.stops.size, i128(offset) + back == 0
+  claim result
+
+  before = copy route
+  route.shift(from, to, offset) catch _ { return route == before }
+  prove shifted(route.stops, from, to, back) == before.stops
+  route.shift(from, to, back) catch _ { return false }
+  proof stops_and_legs_decide_the_rest(route, before)
+  route == before
+}
+
+// A shift does the same to a route whose stretches are prepared, so the above holds of those too.
+pub fn index_makes_no_difference_to_a_shift(
+  edit round: IndexedRoute,
+  from: Int,
+  to: Int,
+  offset: Int,
+) -> Bool {
+  require 0 <= from < to <= round.route.stops.size
+  claim result
+  claim never panics
+  claim terminates
+
+  var route = copy round.route
+  is_made = shift_is_safe(edit route, from, to, offset)
+  round.shift(from, to, offset) catch _ { return not is_made and round.route == route }
+  proof stops_and_legs_decide_the_rest(round.route, route)
+  is_made and round.route == route
 }
