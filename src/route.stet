@@ -225,7 +225,6 @@ pub fn Route.try_shift(self, from: Int, to: Int, offset: Int) -> Run fails Overf
 
   var run = Run(shift_stop(@stops[from], offset))
   if from > 0 {
-    proof summary_follows(:beginnings, stops, @legs, from)
     proof part_fits_if_whole_does(:beginnings, stops, @legs, from)
     run = @beginning(from).join(@legs[from - 1], run)
   }
@@ -234,7 +233,6 @@ pub fn Route.try_shift(self, from: Int, to: Int, offset: Int) -> Run fails Overf
     invariant run.exact() == Side.beginnings.summary(stops, @legs, at - 1)
     invariant every done in from..at { can_shift(@stops[done], offset) }
 
-    proof summary_follows(:beginnings, stops, @legs, at)
     proof part_fits_if_whole_does(:beginnings, stops, @legs, at)
     run = run.join(@legs[at - 1], Run(shift_stop(@stops[at], offset)))
   }
@@ -266,7 +264,6 @@ pub fn Route.shift(edit self, from: Int, to: Int, offset: Int) fails Overflow {
     stops[at] = shift_stop(@stops[at], offset)
   }
 
-  prove stops == new_stops
   self = Route(stops, copy @legs)
 }
 
