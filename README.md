@@ -48,7 +48,7 @@ A run starts on arrival at its first stop, and ends when its last stop is done. 
 
 ## Routes
 
-`Route(stops, legs)` prepares the run of every beginning and ending. Changes go between its first and last stops. If you have no depot, put a `Stop(0)` at each end, with no travel to or from it.
+`Route(stops, legs)` prepares the run of every beginning and ending. Stops are added and removed between its first and last. If you have no depot, put a `Stop(0)` at each end, with no travel to or from it.
 
 | Call | What it gives |
 |-|-|
@@ -58,9 +58,39 @@ A run starts on arrival at its first stop, and ends when its last stop is done. 
 | `try_replace(from, to, travel_in, run, travel_out)` | The run with another run in place of `stops[from..to]`. |
 | `insert(…)`, `remove(…)`, `replace(from, to, stops, legs)` | These make the change. For `replace`, `legs` has the travel into, between and out of the new stops. |
 
+## Shifting windows
+
+A stretch is one or more consecutive stops, `stops[from..to]`. A shift moves the windows of any stretch, which may have the route's first and last stops. Every leg stays, so it takes no travel times.
+
+```stet
+import local/time_windows { Route, Stop }
+
+fn main() {
+  depot = Stop(0, 0, 300)
+  (a, b, c, e) = (Stop(10, 20, 40), Stop(10, 100, 120), Stop(10, 50, 70), Stop(10, 130, 200))
+  var today = Route([depot, a, b, c, e, depot], [10, 11, 12, 13, 14])
+
+  // The customer at c asks for 70 minutes later.
+  if today.try_shift(3, 4, 70).is_feasible() { today.shift(3, 4, 70) }
+  Console.print("{today.stops[3].opens} {today.summary().duration}")  // 120 139
+
+  // The same round is wanted again on the next day, which is 1,440 minutes later.
+  var tomorrow = copy today
+  tomorrow.shift(0, tomorrow.stops.size, 1440)
+  Console.print("{today.summary().latest_start} {tomorrow.summary().latest_start}")  // 30 1470
+}
+```
+
+| Call | What it does |
+|-|-|
+| `try_shift(from, to, offset)` | Gives the run with each window in `stops[from..to]` later by `offset`, or earlier if that's negative. |
+| `shift(from, to, offset)` | Makes that change, even if it leaves lateness. |
+
+A side of a window that has no limit still has none after a shift, so `Stop(0)` stays as it is. An IndexedRoute has `shift` too, which is tried with `.route.try_shift`.
+
 ## Rearranging stretches
 
-A stretch is one or more consecutive stops, `stops[from..to]`. To read or rearrange stretches, prepare them first with `IndexedRoute(route)`.
+To read or rearrange stretches, prepare them first with `IndexedRoute(route)`.
 
 ```stet
 import local/time_windows { IndexedRoute, Route, Stop }
@@ -91,7 +121,7 @@ fn main() {
 | `stretch(from, to)` | The run of `stops[from..to]`, which may have the route's first and last stops. |
 | `stretch_backwards(from, to)` | The run of those stops in the opposite order, with the same legs between them. **This suits only travel that takes as long each way,** and so does reversing. |
 | `route`, `size()` | The Route, to read and to try its own changes on, and the number of its stops. |
-| `insert(…)`, `remove(…)`, `replace(…)` | These make a Route's changes. Every change keeps the stretches up to date. |
+| `insert(…)`, `remove(…)`, `replace(…)`, `shift(…)` | These make a Route's changes. Every change keeps the stretches up to date. |
 
 Each of these five makes a change, even one that leaves lateness. With `try_` before its name, it changes nothing and gives the changed route's summary, or a pair of them for two routes.
 
@@ -107,7 +137,7 @@ A seam is where two cut ends are put together. Give the travel time across each 
 
 ## Speed
 
-Preparing or changing a route takes time in proportion to its size, as do `Run.of_stops`, comparing routes and using one as a key. The rest of a Run's and a Route's calls take constant time. A change is made in place, and where times fit in 32 bits, it only joins stops again until a window has absorbed it.
+Preparing or changing a route takes time in proportion to its size, as do `Run.of_stops`, comparing routes and using one as a key. Trying a shift takes time in proportion to its stretch's length. The rest of a Run's and a Route's calls take constant time. A shift prepares a copy of the route afresh. Any other change is made in place, and where times fit in 32 bits, it only joins stops again until a window has absorbed it.
 
 A route is fastest and smallest, at 72 bytes a stop, when its times and totals fit in 32 bits. Larger ones give the same exact answers more slowly, as do stretches at either end of a route that have no opening time or no closing time.
 
@@ -129,6 +159,7 @@ These were measured on one x86-64 machine. The searches include the planner's ow
 
 - `Stop` fails with `InvalidStop` for a negative duration, or a window that closes before it opens.
 - A call fails with `Overflow` if its answer doesn't fit in an Int. There's no other limit on times. A refused change leaves its route as it was, or both routes if there are two. A stretch that's too large backwards makes nothing else fail.
+- A shift also fails with `Overflow` if it would take a window's limit out of Int's range, or onto the end of it that means no limit on that side.
 - A negative travel time, a position that's out of range, or a list of legs or seams of the wrong size is the caller's mistake, and panics. Check a travel time that comes from outside with `Span.of(n)`.
 - So are stretches that overlap, a move to inside the stretch or to where it already is (`from <= before <= to`), and an empty stretch, apart from one of the two in an exchange.
 
@@ -147,21 +178,24 @@ These hold for all inputs. proved.stet has the laws, and src/replay.stet says wh
 - A stretch reads, forwards or backwards, just as its stops and legs would if they were prepared afresh, whatever changes came before.
 - Trying any of the five rearrangements gives the true summary of each changed route. Making it then gives just that summary, and fails just when the trial did. If it fails, neither route changes.
 - A rearrangement never loses, repeats or alters a stop.
+- `try_shift` gives the true summary of the changed route. Making the shift then gives just that summary, and fails just when the trial did, whether or not the route is indexed. It fails exactly when a shifted window or that summary doesn't fit.
+- A shift moves each limit of each window in its stretch by just its offset. It never changes the order of the stops, a duration, a leg or any other window, and a shift of 0 changes nothing.
+- Shifting a stretch back by as much never fails, and leaves a route that's equal to the one before.
 - Two routes are equal exactly when their stops and legs are, and so are two indexed routes.
-- Joining, `Run.of_stops`, `starting_at`, reading a stretch backwards, and preparing, trying and changing a route report `Overflow` exactly when the answer doesn't fit. Indexing a route and reading a stretch forwards never fail.
+- Joining, `Run.of_stops`, `starting_at`, reading a stretch backwards, and preparing, trying and changing a route report `Overflow` exactly when the answer doesn't fit, which for a shift includes its windows. Indexing a route and reading a stretch forwards never fail.
 - Every call ends, and none panics, apart from the caller's mistakes above, which are checked at run time, and running out of memory.
 - Joins, trials and readings of stretches don't allocate. Stet checks that in this package's own build, and not in yours or in JavaScript.
 
-The proofs take as given the definitions in src/replay.stet, those of a changed route (`stops_with` and `legs_with` in src/route.stet, and src/piece.stet and src/rearranged.stet), and the claims of Stet's standard library.
+The proofs take as given the definitions in src/replay.stet, those of a changed route (`stops_with` and `legs_with` in src/route.stet, and src/piece.stet, src/rearranged.stet and src/shifted.stet), and the claims of Stet's standard library.
 
 These are only tested:
 
-- That those definitions mean what they should. tests/runs.tests compares summaries with a model that tries every start, a tick at a time. tests/within.tests and tests/between.tests compare rearrangements with a model that cuts routes into pieces.
+- That those definitions mean what they should. tests/runs.tests compares summaries with a model that tries every start, a tick at a time. tests/within.tests and tests/between.tests compare rearrangements with a model that cuts routes into pieces, and tests/shifts.tests compares shifts with one that works in wider numbers.
 - That a caller's mistake with a stretch panics, in tests/mistakes.tests.
 - That a side of a window that's left out is that end of Int's range.
 - That a program with `must not panic` and `must terminate` can use the package, in test/strict_importer.sh.
 - That a Map or a Set finds a route by an equal one.
-- That a Route's trials, a join and reading a route's summaries take constant time, that reading a stretch and trying a rearrangement take logarithmic time, and that preparing, indexing or changing a route takes linear time. src/stretches.tests counts the joins in every stretch of 512 stops. The scripts in test/ run routes of a million stops, including some whose times cross the limits of 32 bits.
+- That trying a shift takes time in proportion to its stretch, that a Route's other trials, a join and reading a route's summaries take constant time, that reading a stretch and trying a rearrangement take logarithmic time, and that preparing, indexing or changing a route takes linear time. src/stretches.tests counts the joins in every stretch of 512 stops. The scripts in test/ run routes of a million stops, including some whose times cross the limits of 32 bits.
 - That an ordinary route is kept in 32 bits, in src/route.tests, and that the fast code for those takes ordinary stops and trials, in src/packed.tests. The answers are proved whichever code gives them.
 - The demo.
 
