@@ -162,31 +162,40 @@ These were measured on one x86-64 machine. The searches include the planner's ow
 - A shift also fails with `Overflow` if it would take a window's limit out of Int's range, or onto the end of it that means no limit on that side.
 - A negative travel time, a position that's out of range, or a list of legs or seams of the wrong size is the caller's mistake, and panics. Check a travel time that comes from outside with `Span.of(n)`.
 - So are stretches that overlap, a move to inside the stretch or to where it already is (`from <= before <= to`), and an empty stretch, apart from one of the two in an exchange.
+- Removing or replacing no stops, with `from == to`, isn't a mistake. So `remove(at, at, travel)` keeps every stop, and changes the leg into `stops[at]` to `travel`.
 
 ## What's proved
 
-These hold for all inputs. proved.stet has the laws, and src/replay.stet says what visiting stops means.
+These hold for all inputs. proved.stet has the laws. A summary is *true* if it agrees with visiting its stops one by one, with a late stop's time won back as under Runs. A call whose answer is too large gives `Overflow` in place of it.
 
+**Runs**
+
+- A run is the true summary of its stops, however it was joined.
 - Three runs join to the same summary in either grouping. If one grouping overflows, so does the other.
-- A run is called feasible exactly when some start meets every window. The starts that do are those up to `latest_start`.
-- Any start in the recommended range achieves the reported duration, waiting and lateness. No start improves on any of them, and one outside the range is worse in at least one. For a start that misses a window, this counts time as won back, as above.
-- No choice of times for the visits needs less time won back than the reported lateness.
-- `starting_at` gives what a replay of the stops would.
-- A route's summary, beginnings and endings are the true summaries of their stops, however it has been changed and however large its times are. So all of the above holds of them.
-- `try_insert` and `try_remove` give the true summary of the changed route, and so does `try_replace`, for whichever stops its run summarizes. Making the change then gives just that summary, and fails just when the trial did.
-- A change that returns leaves just the stops and legs that were asked for, and one that fails changes nothing.
-- A stretch reads, forwards or backwards, just as its stops and legs would if they were prepared afresh, whatever changes came before.
-- Trying any of the five rearrangements gives the true summary of each changed route. Making it then gives just that summary, and fails just when the trial did. If it fails, neither route changes.
+- A run is called feasible exactly when some start meets every window. If it's feasible, the starts that do are just those up to `latest_start`.
+- Any start in the recommended range achieves the reported duration, waiting and lateness. No start improves on any of them, and one outside the range is worse in at least one.
+- The reported lateness can't be beaten, even by choosing the time of every visit.
+- `starting_at` gives what visiting the stops from that start would.
+
+**Routes, indexed or not**
+
+- A route's summary, beginnings, endings and stretches, forwards or backwards, are true summaries, whatever changes came before. So the rules for runs hold of them.
+- Every trial gives the true summary of each route that it would change. Making the change gives just that summary, and fails just when the trial does.
+- A change leaves just the stops and legs that were asked for. One that fails changes nothing, in either route if there are two.
 - A rearrangement never loses, repeats or alters a stop.
-- `try_shift` gives the true summary of the changed route. Making the shift then gives just that summary, and fails just when the trial did, whether or not the route is indexed. It fails exactly when a shifted window or that summary doesn't fit.
-- A shift moves each limit of each window in its stretch by just its offset. It never changes the order of the stops, a duration, a leg or any other window, and a shift of 0 changes nothing.
-- Shifting a stretch back by as much never fails, and leaves a route that's equal to the one before.
-- Two routes are equal exactly when their stops and legs are, and so are two indexed routes.
-- Joining, `Run.of_stops`, `starting_at`, reading a stretch backwards, and preparing, trying and changing a route report `Overflow` exactly when the answer doesn't fit, which for a shift includes its windows. Indexing a route and reading a stretch forwards never fail.
-- Every call ends, and none panics, apart from the caller's mistakes above, which are checked at run time, and running out of memory.
+- A shift moves each window in its stretch by just its offset, apart from a side that has no limit. It never changes the order of the stops, a duration, a leg or any other window. A shift of 0 changes nothing.
+- After a shift, shifting the same stretch back by as much never fails, and leaves a route that's equal to the one before.
+- Two routes are equal exactly when their stops and legs are.
+
+**Failures**
+
+- A call fails with `Overflow` exactly when its answer doesn't fit in an Int, or a shift takes a window's limit too far, as under Failures above. Indexing a route and reading a stretch forwards never fail.
+- Every call ends without a panic, unless the caller makes one of the mistakes above or memory runs out.
 - Joins, trials and readings of stretches don't allocate. Stet checks that in this package's own build, and not in yours or in JavaScript.
 
-The proofs take as given the definitions in src/replay.stet, those of a changed route (`stops_with` and `legs_with` in src/route.stet, and src/piece.stet, src/rearranged.stet and src/shifted.stet), and the claims of Stet's standard library.
+The proofs are about the travel times that you give. A stretch that's read backwards or reversed keeps its legs, so its summary isn't the real one if travel takes longer one way.
+
+The proofs rely on the claims of Stet's standard library, and on two sets of definitions. src/replay.stet says what visiting stops means. What each change should do is in src/piece.stet, src/rearranged.stet and src/shifted.stet, and in `stops_with` and `legs_with` in src/route.stet.
 
 These are only tested:
 
@@ -195,7 +204,7 @@ These are only tested:
 - That a side of a window that's left out is that end of Int's range.
 - That a program with `must not panic` and `must terminate` can use the package, in test/strict_importer.sh.
 - That a Map or a Set finds a route by an equal one.
-- That trying a shift takes time in proportion to its stretch, that a Route's other trials, a join and reading a route's summaries take constant time, that reading a stretch and trying a rearrangement take logarithmic time, and that preparing, indexing or changing a route takes linear time. src/stretches.tests counts the joins in every stretch of 512 stops. The scripts in test/ run routes of a million stops, including some whose times cross the limits of 32 bits.
+- That trying a shift takes time in proportion to its stretch, that a Route's other trials, a join and reading a route's summaries take constant time, that reading a stretch and trying a rearrangement take logarithmic time, and that preparing, indexing or changing a route takes linear time. src/stretches.tests counts the joins in every stretch of a route of 512 stops. The scripts in test/ run routes of a million stops, including some whose times cross the limits of 32 bits.
 - That an ordinary route is kept in 32 bits, in src/route.tests, and that the fast code for those takes ordinary stops and trials, in src/packed.tests. The answers are proved whichever code gives them.
 - The demo.
 
