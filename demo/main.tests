@@ -53,3 +53,46 @@ test "the demo books four calls, turns down one that would be late, and improves
     "  14:15  the yard",
   ]
 }
+
+// What's printed for a day that has just this call, 20 minutes from a yard that's always open.
+fn printed_day(call: Stop) -> List<Text> {
+  yard = Place { name: "the yard", east: 10, north: 10 }
+  var day = Day { places: [yard, yard], round: IndexedRoute(Route([Stop(0), Stop(0)], [0])) }
+  var stdout = FakeStdout.new()
+  with Console = edit stdout {
+    day.book(Place { name: "the bakery", east: 25, north: 5 }, call)
+    day.print()
+  }
+
+  stdout.out.utf8_lossy().lines().map(line => "{line}")
+}
+
+test "a day with no closing time is printed from its earliest start" {
+  expect printed_day(Stop(30, opens: time(8))) == [
+    "Leave at 07:40 or later.",
+    "The day takes 70 minutes, with 0 of waiting.",
+    "  07:40  the yard",
+    "  08:00  the bakery",
+    "  08:50  the yard",
+  ]
+}
+
+test "a day with no opening time is printed from its latest start" {
+  expect printed_day(Stop(30, closes: time(10))) == [
+    "Leave by 09:40.",
+    "The day takes 70 minutes, with 0 of waiting.",
+    "  09:40  the yard",
+    "  10:00  the bakery",
+    "  10:50  the yard",
+  ]
+}
+
+test "a day with no windows is printed from the usual start" {
+  expect printed_day(Stop(30)) == [
+    "Leave at any time.",
+    "The day takes 70 minutes, with 0 of waiting.",
+    "  09:00  the yard",
+    "  09:20  the bakery",
+    "  10:10  the yard",
+  ]
+}
