@@ -3,6 +3,7 @@
 
 import ./src/exact { summary_of, summary_predicts_replay, summary_splits }
 import ./src/indexed { IndexedRoute, stops_and_legs_decide_the_index }
+import ./src/limits { is_moderate, moderate, range_follows_the_windows }
 import ./src/replay {
   is_timetable, meets_every_window, replay, replay_follows_the_clock, replay_wins_back_least,
   time_taken, time_to_win_back,
@@ -128,6 +129,42 @@ pub proof fn no_timetable_wins_back_less(run: Run, stops: [Stop], legs: [Span], 
   replay_wins_back_least(stops, legs, timetable)
 }
 
+// A run says that a side of its range has no limit just when none of its stops has one on that
+// side, as long as its totals and those limits are within 10^18 of zero.
+pub proof fn no_limit_means_no_stop_has_one(run: Run, stops: [Stop], legs: [Span]) {
+  require run.summarizes(stops, legs), is_moderate(stops, legs)
+  claim run.has_earliest_start() == any stop in stops { stop.opens != Int.min_value() }
+  claim run.has_latest_start() == any stop in stops { stop.closes != Int.max_value() }
+
+  range_follows_the_windows(stops, legs)
+}
+
+// Within those sizes, a planner who goes by the answers never leaves at a number that stands for no
+// limit. Any limit that a run says it has is a good time to leave, and if it has neither, so is any
+// usual time.
+pub proof fn chosen_start_is_a_real_time(run: Run, stops: [Stop], legs: [Span], usual: Int) {
+  require run.summarizes(stops, legs), is_moderate(stops, legs), usual.abs() <= moderate
+  claim if run.has_earliest_start() { is_good_start(run, stops, legs, run.earliest_start) }
+  claim if run.has_latest_start() { is_good_start(run, stops, legs, run.latest_start) }
+  claim run.has_earliest_start() or run.has_latest_start() or is_good_start(run, stops, legs, usual)
+
+  range_follows_the_windows(stops, legs)
+  summary_predicts_replay(stops, legs, run.earliest_start)
+  summary_predicts_replay(stops, legs, run.latest_start)
+  summary_predicts_replay(stops, legs, usual)
+}
+
+// Whether it's far from the ends of Int's range, and visiting the stops from then gives the run's
+// totals, in an outcome that fits.
+spec fn is_good_start(run: Run, stops: [Stop], legs: [Span], start: Int) -> Bool {
+  require stops.size == legs.size + 1
+
+  trip = replay(stops, legs, start)
+  start.abs() <= 2 * moderate
+    and trip.fits()
+    and (trip.duration, trip.waiting, trip.lateness) == (run.duration, run.waiting, run.lateness)
+}
+
 // `try_replace` gives the summary of the changed route, whenever that fits.
 pub proof fn replacement_is_summarized(
   route: Route,
@@ -220,7 +257,7 @@ pub fn run_calls_return(run: Run, travel: Int, next: Run, stop: Stop, start: Int
   claim terminates
 
   _ = Run(stop)
-  _ = run.is_feasible()
+  _ = (run.is_feasible(), run.has_earliest_start(), run.has_latest_start())
   _ = run.starting_at(start) catch _ {}
   _ = run.join(travel, next) catch _ {}
 }

@@ -88,6 +88,13 @@ pub inline fn Run.of_stops(stops: [Stop], legs: [Span]) -> Run fails Overflow {
 // Whether some start meets every window.
 pub fn Run.is_feasible(self) -> Bool { @lateness == 0 }
 
+// Whether the recommended range has an earliest start, which it does if any stop has an opening
+// time.
+pub fn Run.has_earliest_start(self) -> Bool { @earliest_start != Int.min_value() }
+
+// Likewise for a latest start, and a closing time.
+pub fn Run.has_latest_start(self) -> Bool { @latest_start != Int.max_value() }
+
 // What comes of any start, recommended or not, in constant time. It fails only if part of the
 // outcome doesn't fit in an Int.
 pub fn Run.starting_at(self, start: Int) -> Outcome fails Overflow {

@@ -21,7 +21,7 @@ import local/time_windows { IndexedRoute, Route, Run, Stop }
 fn main() {
   stop = Stop(5, 0, 100)
   run = Run(stop).join(1, Run.of_stops([stop, stop], [1]))
-  _ = (run.is_feasible(), run.starting_at(0))
+  _ = (run.is_feasible(), run.has_earliest_start(), run.has_latest_start(), run.starting_at(0))
 
   var route = Route([stop, stop], [1])
   if route.stops.size < 2 { return }

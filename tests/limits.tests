@@ -1,7 +1,7 @@
 // Asks whether a run's recommended range has an earliest start, and whether it has a latest.
 
-import time_windows { IndexedRoute, Overflow, Route, Run, Stop }
-import ./rounds { huge }
+import time_windows { IndexedRoute, Overflow, Route, Run, Span, Stop }
+import ./rounds { Dice, huge }
 
 // The duration, waiting, lateness, and earliest and latest starts, with none for no limit.
 fn reading(run: Run) -> (Int, Int, Int, Int?, Int?) {
@@ -9,8 +9,8 @@ fn reading(run: Run) -> (Int, Int, Int, Int?, Int?) {
     run.duration,
     run.waiting,
     run.lateness,
-    if run.earliest_start != Int.min_value() { run.earliest_start } else { none },
-    if run.latest_start != Int.max_value() { run.latest_start } else { none },
+    if run.has_earliest_start() { run.earliest_start } else { none },
+    if run.has_latest_start() { run.latest_start } else { none },
   )
 }
 
@@ -71,4 +71,63 @@ test "a real limit is still one at the largest sizes that are exact" {
 
 test "the longest travel that's exact doesn't make a limit" {
   expect reading(Run(Stop(0)).join(huge, Run(Stop(0)))) == (huge, 0, 0, none, none)
+}
+
+// Says nothing of a run that's beyond the sizes that are exact.
+fn expect_limits_of(stops: [Stop], run: Run) {
+  if max(run.duration, run.lateness) > huge { return }
+  expect run.has_earliest_start() == stops.any(stop => stop.opens != Int.min_value())
+  expect run.has_latest_start() == stops.any(stop => stop.closes != Int.max_value())
+}
+
+test "every run of three stops at the largest exact sizes has just the limits of its stops" {
+  var choices = List<Stop>()
+  for opens in [Int.min_value(), -huge, 0, huge] {
+    for closes in [-huge, 0, huge, Int.max_value()] {
+      if opens <= closes { choices.push(Stop(0, opens, closes)) }
+    }
+  }
+
+  legs = each([0, 0], [1, 1], [huge, 0], [0, huge], [huge / 2, huge / 2])
+  for a in choices {
+    for b in choices {
+      for c in choices {
+        expect_limits_of([a, b, c], Run.of_stops([a, b, c], [legs[0], legs[1]]))
+      }
+    }
+  }
+}
+
+// Most sides of these windows have no limit, so that many stretches have none.
+fn sparse_stop(edit dice: Dice, unit: Int) -> Stop {
+  opens = dice.roll(-50, 30) * unit
+  Stop(
+    dice.roll(0, 3) * unit,
+    if dice.roll(1, 4) == 1 { opens } else { Int.min_value() },
+    if dice.roll(1, 4) == 1 { opens + dice.roll(0, 20) * unit } else { Int.max_value() },
+  )
+}
+
+test "readings and trials have just the limits of their stops" (seed: Int) {
+  var dice = Dice(seed)
+  unit = [1, 40_000_000, huge / 50][dice.roll(0, 2)]
+  stops = List.filled_by(dice.roll(2, 10), _ => sparse_stop(edit dice, unit))
+  legs = List<Span>.filled_by(stops.size - 1, _ => dice.roll(0, 6) * unit)
+  round = IndexedRoute(Route(stops, legs))
+  extra = sparse_stop(edit dice, unit)
+
+  for from in 0..stops.size {
+    expect_limits_of(stops[..=from], round.route.beginning(from + 1))
+    expect_limits_of(stops[from..], round.route.ending(from))
+    for to in from + 1..=stops.size {
+      expect_limits_of(stops[from..to], round.stretch(from, to))
+      expect_limits_of(stops[from..to], round.stretch_backwards(from, to))
+      if from == 0 or to == stops.size { continue }
+
+      kept = stops[..from] + stops[to..]
+      expect_limits_of(kept, round.route.try_remove(from, to, unit))
+      expect_limits_of(kept + [extra], round.route.try_replace(from, to, unit, Run(extra), unit))
+      expect_limits_of(stops, round.try_reverse(from, to, unit, unit))
+    }
+  }
 }
