@@ -19,6 +19,7 @@
 10. A shift never changes the order of the stops, a duration, a leg, or a window outside its stretch.
 11. Shifting a stretch, and then shifting it back by as much, leaves a round that's equal to the one before.
 12. Trying a shift takes at most time in proportion to the stretch's length, and making one in proportion to the round's size, whether or not its stretches are prepared.
+13. If a run's duration, its lateness and every limit that its windows have are within 10^18 of zero, it says that it has no earliest start exactly when none of its stops has an opening time, and no latest exactly when none has a closing time. Asking takes constant time, and a summary is still just its five numbers.
 
 ## Other rules
 

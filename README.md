@@ -35,7 +35,7 @@ A run starts on arrival at its first stop, and ends when its last stop is done. 
 | `duration` | The shortest that the run can take, counting visits, travel and waiting. Lateness isn't taken off it. |
 | `waiting` | The waiting that no start avoids. |
 | `lateness` | The least time that would have to be won back to meet every window. |
-| `earliest_start`, `latest_start` | The recommended range, including both ends. An earlier start adds waiting, and a later one adds lateness. |
+| `earliest_start`, `latest_start` | The recommended range, including both ends. An earlier start adds waiting, and a later one adds lateness. A side with no limit holds a huge number that isn't a time. |
 
 | Call | What it gives |
 |-|-|
@@ -44,7 +44,36 @@ A run starts on arrival at its first stop, and ends when its last stop is done. 
 | `Run.of_stops(stops, legs)` | The run of several, where `legs[i]` is the travel time from stop i to the next. |
 | `run.join(travel, next)` | This run, then the travel, then the next run. |
 | `run.is_feasible()` | Whether some start meets every window. |
+| `run.has_earliest_start()`, `run.has_latest_start()` | Whether the recommended range has a limit on that side. |
 | `run.starting_at(start)` | The duration, waiting, lateness and finish for any one start. |
+
+## Choosing a time to leave
+
+A run has no earliest start if none of its stops has an opening time, and no latest start if none has a closing time. That goes for every run, feasible or not, whether it was joined, read from a route or given by a trial. So ask before you use either number as a time.
+
+```stet
+import local/time_windows { Route, Run, Stop }
+
+// The earliest recommended start, or else the latest. If there's neither, any time is as good.
+fn time_to_leave(run: Run, usual: Int) -> Int {
+  if run.has_earliest_start() { return run.earliest_start }
+  if run.has_latest_start() { return run.latest_start }
+  usual
+}
+
+fn main() {
+  // There's no depot, so each route has a stop with no window at each end.
+  opening = Route([Stop(0), Stop(30, opens: 480), Stop(0)], [0, 0]).summary()
+  deadline = Route([Stop(0), Stop(30, closes: 600), Stop(0)], [0, 0]).summary()
+  any_time = Route([Stop(0), Stop(30), Stop(0)], [0, 0]).summary()
+
+  Console.print("{time_to_leave(opening, 540)} {opening.has_latest_start()}")  // 480 false
+  Console.print("{time_to_leave(deadline, 540)} {deadline.has_earliest_start()}")  // 600 false
+  Console.print("{time_to_leave(any_time, 540)}")  // 540
+}
+```
+
+The rule goes by the numbers alone: there's no earliest start if `earliest_start` is below -4 × 10^18, and no latest if `latest_start` is above 4 × 10^18. That's exact whenever the run's duration, its lateness and every limit that its windows have are within 10^18 of zero, inclusive. Beyond that it can be wrong either way. A stop that closes at 5 × 10^18 seems to have no latest start, and two stops with no windows that are 6 × 10^18 apart seem to have one.
 
 ## Routes
 
@@ -176,6 +205,8 @@ These hold for all inputs. proved.stet has the laws. A summary is *true* if it a
 - Any start in the recommended range achieves the reported duration, waiting and lateness. No start improves on any of them, and one outside the range is worse in at least one.
 - The reported lateness can't be beaten, even by choosing the time of every visit.
 - `starting_at` gives what visiting the stops from that start would.
+- If a run's duration, its lateness and its windows' limits are within 10^18 of zero, it says that it has no earliest start exactly when none of its stops has an opening time, and no latest exactly when none has a closing time.
+- Within those sizes, an earliest or latest start that a run says it has is within 2 × 10^18 of zero. Leaving then achieves the reported duration, waiting and lateness, in an outcome that fits. If it has neither, so does leaving at any time within 10^18 of zero.
 
 **Routes, indexed or not**
 
@@ -195,13 +226,14 @@ These hold for all inputs. proved.stet has the laws. A summary is *true* if it a
 
 The proofs are about the travel times that you give. A stretch that's read backwards or reversed keeps its legs, so its summary isn't the real one if travel takes longer one way.
 
-The proofs rely on the claims of Stet's standard library, and on two sets of definitions. src/replay.stet says what visiting stops means. What each change should do is in src/piece.stet, src/rearranged.stet and src/shifted.stet, and in `stops_with` and `legs_with` in src/route.stet.
+The proofs rely on the claims of Stet's standard library, and on a few definitions. src/replay.stet says what visiting stops means. What each change should do is in src/piece.stet, src/rearranged.stet and src/shifted.stet, and in `stops_with` and `legs_with` in src/route.stet. `is_moderate` in src/limits.stet gives the sizes within which a run's limits are exact.
 
 These are only tested:
 
 - That those definitions mean what they should. tests/runs.tests compares summaries with a model that tries every start, a tick at a time. tests/within.tests and tests/between.tests compare rearrangements with a model that cuts routes into pieces, and tests/shifts.tests compares shifts with one that works in wider numbers.
 - That a caller's mistake with a stretch panics, in tests/mistakes.tests.
 - That a side of a window that's left out is that end of Int's range.
+- What a run says of its limits beyond 10^18, in tests/limits.tests.
 - That a program with `must not panic` and `must terminate` can use the package, in test/strict_importer.sh.
 - That a Map or a Set finds a route by an equal one.
 - That trying a shift takes time in proportion to its stretch, that a Route's other trials, a join and reading a route's summaries take constant time, that reading a stretch and trying a rearrangement take logarithmic time, and that preparing, indexing or changing a route takes linear time. src/stretches.tests counts the joins in every stretch of a route of 512 stops. The scripts in test/ run routes of a million stops, including some whose times cross the limits of 32 bits.

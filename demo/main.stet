@@ -53,12 +53,24 @@ fn Day.add_last(edit self, place: Place, stop: Stop) {
   @places.insert(at, place)
 }
 
+// The start that the timetable is worked out from, and the recommended range in words.
+fn when_to_leave(run: Run) -> (Int, Text) {
+  (earliest, latest) = (run.earliest_start, run.latest_start)
+  match (run.has_earliest_start(), run.has_latest_start()) {
+    (true, true) => (earliest, "between {clock(earliest)} and {clock(latest)}")
+    (true, false) => (earliest, "at {clock(earliest)} or later")
+    (false, true) => (latest, "by {clock(latest)}")
+    (false, false) => (time(9), "at any time")
+  }
+}
+
 fn Day.print(self) {
   run = @round.route.summary()
-  Console.print("Leave between {clock(run.earliest_start)} and {clock(run.latest_start)}.")
+  (start, advice) = when_to_leave(run)
+  Console.print("Leave {advice}.")
   Console.print("The day takes {run.duration} minutes, with {run.waiting} of waiting.")
   for i, place in @places {
-    done = @round.route.beginning(i + 1).starting_at(run.earliest_start).finish
+    done = @round.route.beginning(i + 1).starting_at(start).finish
     Console.print("  {clock(done - @round.route.stops[i].duration)}  {place.name}")
   }
 }

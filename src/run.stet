@@ -5,6 +5,10 @@ import ./exact { Summary, summary_of, summary_of_stop, summary_splits }
 import ./replay { Trip }
 import ./stop { Span, Stop }
 
+// A range of starts that reaches past this, or below its negative, has no limit on that side. Joins
+// move a missing limit in from the end of Int's range, so no one number stands for it.
+const horizon = 4_000_000_000_000_000_000
+
 // Summarizes one or more stops that are visited in order. A run starts on arrival at its first
 // stop, and ends when its last stop is done.
 pub type Run {
@@ -18,7 +22,8 @@ pub type Run {
   pub readonly lateness: Span,
 
   // The recommended range of starts, including both ends. An earlier start adds waiting, and a
-  // later one adds lateness.
+  // later one adds lateness. A side with no limit holds a huge number that isn't a time, so ask
+  // `has_earliest_start` or `has_latest_start` first.
   pub readonly earliest_start: Int,
   pub readonly latest_start: Int,
 } where waiting <= duration and earliest_start <= latest_start
@@ -89,11 +94,12 @@ pub inline fn Run.of_stops(stops: [Stop], legs: [Span]) -> Run fails Overflow {
 pub fn Run.is_feasible(self) -> Bool { @lateness == 0 }
 
 // Whether the recommended range has an earliest start, which it does if any stop has an opening
-// time.
-pub fn Run.has_earliest_start(self) -> Bool { @earliest_start != Int.min_value() }
+// time. That's exact if the duration, the lateness and the windows' limits are within 10^18 of
+// zero.
+pub fn Run.has_earliest_start(self) -> Bool { @earliest_start >= -horizon }
 
 // Likewise for a latest start, and a closing time.
-pub fn Run.has_latest_start(self) -> Bool { @latest_start != Int.max_value() }
+pub fn Run.has_latest_start(self) -> Bool { @latest_start <= horizon }
 
 // What comes of any start, recommended or not, in constant time. It fails only if part of the
 // outcome doesn't fit in an Int.

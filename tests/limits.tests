@@ -73,6 +73,15 @@ test "the longest travel that's exact doesn't make a limit" {
   expect reading(Run(Stop(0)).join(huge, Run(Stop(0)))) == (huge, 0, 0, none, none)
 }
 
+test "beyond those sizes, a start is a limit unless it's past 4 × 10^18 on its own side" {
+  edge = 4 * huge
+  expect reading(Run(Stop(0, -edge, edge))) == (0, 0, 0, -edge, edge)
+  expect reading(Run(Stop(0, -edge - 1, edge + 1))) == (0, 0, 0, none, none)
+  expect reading(Run(Stop(0, opens: 5 * huge))) == (0, 0, 0, 5 * huge, none)
+  expect reading(Run(Stop(0, closes: -5 * huge))) == (0, 0, 0, none, -5 * huge)
+  expect Run(Stop(0)).join(6 * huge, Run(Stop(0))).has_latest_start()
+}
+
 // Says nothing of a run that's beyond the sizes that are exact.
 fn expect_limits_of(stops: [Stop], run: Run) {
   if max(run.duration, run.lateness) > huge { return }
