@@ -136,6 +136,7 @@ fn main() {
 
   // Give b to an empty round. It takes 13 from c to e, and 20 each way between the depot and b.
   var two = IndexedRoute(Route([depot, depot], [0]))
+  if one.size() < 5 or two.size() < 2 { return }  // This is only needed under `must not panic`.
   (shorter, longer) = one.try_exchange(3, 4, [13], two, 1, 1, [20, 20])
   if shorter.is_feasible() and longer.is_feasible() {
     one.exchange(3, 4, [13], edit two, 1, 1, [20, 20])
@@ -163,6 +164,8 @@ Each of these five makes a change, even one that leaves lateness. With `try_` be
 | `swap_tails(from, travel, edit other, other_from, other_travel)` | Swaps `stops[from..]` with the other route's tail, last stops and all. `travel` leads into this route's new tail, and `other_travel` into the other's. |
 
 A seam is where two cut ends are put together. Give the travel time across each of a route's seams, **in the order that they come in the changed route.** Every other leg stays with its two stops. A route's first stop always stays put, and only `swap_tails` moves its last. For two routes that are in one list, make the change inside the list's `edit_two`.
+
+A program that says `must not panic` has to show that its positions are in range, and the prover may lose track of a route's size when it's changed. So before a trial or a change, test each route's `size()` against the positions that you'll pass, as the example does, and test again after any change. There `to` is 4 in one route and 1 in the other, and each must be less than its route's size. For a plain Route, test `stops.size`. If you work out the positions or the seams, also test their order, the number of seams, and each travel time with `Span.of`.
 
 ## Speed
 
@@ -234,7 +237,7 @@ These are only tested:
 - That a caller's mistake with a stretch panics, in tests/mistakes.tests.
 - That a side of a window that's left out is that end of Int's range.
 - What a run says of its limits beyond 10^18, in tests/limits.tests.
-- That a program with `must not panic` and `must terminate` can use the package, in test/strict_importer.sh.
+- That a program with `must not panic` and `must terminate` can use the package, in test/strict_importer.sh. test/readme_examples.sh proves this page's examples in such a program, and checks what they print.
 - That a Map or a Set finds a route by an equal one.
 - That trying a shift takes time in proportion to its stretch, that a Route's other trials, a join and reading a route's summaries take constant time, that reading a stretch and trying a rearrangement take logarithmic time, and that preparing, indexing or changing a route takes linear time. src/stretches.tests counts the joins in every stretch of a route of 512 stops. The scripts in test/ run routes of a million stops, including some whose times cross the limits of 32 bits.
 - That an ordinary route is kept in 32 bits, in src/route.tests, and that the fast code for those takes ordinary stops and trials, in src/packed.tests. The answers are proved whichever code gives them.
