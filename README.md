@@ -163,7 +163,9 @@ Each of these five makes a change, even one that leaves lateness. With `try_` be
 | `exchange(from, to, seams, edit other, other_from, other_to, other_seams)` | Exchanges a stretch of each route. One of the two may be empty, with `from == to`. A route has two seams if it gets any stops, and otherwise one. |
 | `swap_tails(from, travel, edit other, other_from, other_travel)` | Swaps `stops[from..]` with the other route's tail, last stops and all. `travel` leads into this route's new tail, and `other_travel` into the other's. |
 
-A seam is where two cut ends are put together. Give the travel time across each of a route's seams, **in the order that they come in the changed route.** Every other leg stays with its two stops. A route's first stop always stays put, and only `swap_tails` moves its last. For two routes that are in one list, make the change inside the list's `edit_two`.
+A seam is where two cut ends are put together. Give the travel time across each of a route's seams, **in the order that they come in the changed route.** Every other leg stays with its two stops. A route's first stop always stays put, and only `swap_tails` moves its last.
+
+**An exchange or a swap of tails needs two different routes.** For two that are in one list, make the change inside the list's `edit_two`. Giving it the same route twice doesn't compile, or panics in `edit_two`. But `try_exchange` and `try_swap_tails` do accept the same route twice, since two different routes may be equal. Their answer is then for two copies of it, and not for a change within it. To rearrange one route, use `try_move` or `try_swap`, and then `move` or `swap`.
 
 A program that says `must not panic` has to show that its positions are in range, and the prover may lose track of a route's size when it's changed. So before a trial or a change, test each route's `size()` against the positions that you'll pass, as the example does, and test again after any change. There `to` is 4 in one route and 1 in the other, and each must be less than its route's size. For a plain Route, test `stops.size`. If you work out the positions or the seams, also test their order, the number of seams, and each travel time with `Span.of`.
 

@@ -57,6 +57,21 @@ test "a tail takes the last stop with it" {
   expect numbers(two.route.summary()) == (129, 57, 0, 25, 25)
 }
 
+test "a trial that's given the same route twice answers for two copies" {
+  var one = round_one()
+  tried = one.try_exchange(2, 3, [15, 12], one, 3, 4, [12, 17])
+  expect numbers(tried.0) == (141, 37, 2, 15, 15) and numbers(tried.1) == (143, 39, 2, 30, 30)
+
+  copies = Pair { one: round_one(), two: round_one() }
+  expect tried == copies.trial(:exchange(2, 3, 3, 4), [15, 12], [12, 17])
+  expect one.try_swap_tails(2, 15, one, 3, 12) == copies.trial(:swap_tails(2, 3), [15], [12])
+
+  // Swapping the same two stops within the route is another change.
+  expect numbers(one.try_swap(2, 3, 3, 4, [15, 12, 17])) == (124, 16, 0, 30, 30)
+  one.swap(2, 3, 3, 4, [15, 12, 17])
+  expect numbers(one.route.summary()) == (124, 16, 0, 30, 30)
+}
+
 fn expect_refusal(change: Change, seams: [Span], other_seams: [Span]) {
   var pair = both_rounds()
   expect pair.trial(change, seams, other_seams) fails Overflow {}
