@@ -171,7 +171,9 @@ A program that says `must not panic` has to show that its positions are in range
 
 ## Speed
 
-Preparing or changing a route takes time in proportion to its size, as do `Run.of_stops`, comparing routes and using one as a key. Trying a shift takes time in proportion to its stretch's length. The rest of a Run's and a Route's calls take constant time. A shift prepares a copy of the route afresh. Any other change is made in place, and where times fit in 32 bits, it only joins stops again until a window has absorbed it.
+Preparing or changing a route takes time in proportion to its size, as do `Run.of_stops`, comparing routes and using one as a key. Trying a shift takes time in proportion to its stretch's length. The rest of a Run's and a Route's calls take constant time.
+
+Two changes prepare whole routes afresh, however few stops they touch. `shift` does that to its route, and `swap_tails` to both of its routes and their indexes. Any other change is made in place, and where times fit in 32 bits, it only joins a route's beginnings and endings again until a window has absorbed it. On an indexed route, those changes and a shift also prepare the index again, from the first stop that changed to the last of the route.
 
 A route is fastest and smallest, at 72 bytes a stop, when its times and totals fit in 32 bits. Larger ones give the same exact answers more slowly, as do stretches at either end of a route that have no opening time or no closing time.
 
