@@ -2,8 +2,7 @@
 
 ## Open questions about the spec
 
-- What should a shift do to a side of a window that has no limit, as in `Stop(0)`? The ticket doesn't say. That side keeps having no limit, and only the other side moves, so such a round can be shifted and shifted back. `opens` at the bottom of Int's range, or `closes` at the top, counts as no limit, whether it was left out or written.
-- What should a shift do if it takes a limit out of Int's range, or just onto the end that means no limit? No stop can hold that limit, and cutting it short would break rule 11. So the shift is refused with `Overflow`, even if the whole round's totals would fit. Rule 6 counts that window as a summary that doesn't fit.
+None.
 
 ## Rules that must always hold
 
@@ -30,3 +29,4 @@
 - A rearrangement takes one travel time for each seam, and never one that's ignored. Every other leg stays with its two stops.
 - A rearrangement that leaves lateness is allowed, and so is reversing a stretch of one stop, which only changes the legs on either side of it.
 - A shift goes by positions alone, so shifting the first stop doesn't shift the last, even if they're the same depot. A shift that leaves lateness is allowed, and so is a shift of 0.
+- `opens` at the bottom of Int's range, or `closes` at the top, counts as no limit, whether it was left out or written. Any other number is a limit, even if it was only written to be very large, so it can get a shift refused though the whole round's totals would fit.
