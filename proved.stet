@@ -150,8 +150,6 @@ pub proof fn chosen_start_is_a_real_time(run: Run, stops: [Stop], legs: [Span], 
 
   range_follows_the_windows(stops, legs)
   summary_predicts_replay(stops, legs, run.earliest_start)
-  summary_predicts_replay(stops, legs, run.latest_start)
-  summary_predicts_replay(stops, legs, usual)
 }
 
 // Whether it's far from the ends of Int's range, and visiting the stops from then gives the run's
