@@ -247,4 +247,4 @@ These are only tested:
 - That an ordinary route is kept in 32 bits, in src/route.tests, and that the fast code for those takes ordinary stops and trials, in src/packed.tests. The answers are proved whichever code gives them.
 - The demo.
 
-The tests also compare routes with the plain version in tests/plain.tests, near the limits of 32 and 64 bits. Times and memory are only measured, and so is the saving when a window absorbs a change.
+The tests also compare routes with the model in tests/route_model.tests, near the limits of 32 and 64 bits. Times and memory are only measured, and so is the saving when a window absorbs a change.

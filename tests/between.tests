@@ -2,7 +2,7 @@
 
 import time_windows { IndexedRoute, Overflow, Run, Span }
 import ./pieces { Piece, cut, expect_summary, put_together, seam_count }
-import ./plain { PlainRoute }
+import ./route_model { ModelRoute }
 import ./rounds { Dice, expect_same, indexed, numbers, round, round_one, round_two }
 
 // Each case has the positions in the first route, and then those in the second.
@@ -87,7 +87,7 @@ test "if either route would be too large, both are left as they were" {
 }
 
 // The pieces of both changed routes, in order.
-fn Change.pieces(self, one: PlainRoute, two: PlainRoute) -> (List<Piece>, List<Piece>) {
+fn Change.pieces(self, one: ModelRoute, two: ModelRoute) -> (List<Piece>, List<Piece>) {
   var (first, second) = match self {
     :exchange(a, b, c, d) => (cut(one, [a, b]), cut(two, [c, d]))
     :swap_tails(a, b) => (cut(one, [a]), cut(two, [b]))

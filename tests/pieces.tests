@@ -1,16 +1,16 @@
-// A plain model of rearranging: routes are cut into pieces, which are put together in a new order.
+// A slow model of rearranging: routes are cut into pieces, which are put together in a new order.
 
 import time_windows { Run, Span, Stop }
-import ./plain { PlainRoute, PlainRun }
+import ./route_model { ModelRoute, ModelRun }
 
 pub data Piece { stops: List<Stop>, legs: List<Span> }
 
 // Cuts the route before each of these positions, which are in order. A piece may be empty.
-pub fn cut(plain: PlainRoute, positions: [Int]) -> List<Piece> {
+pub fn cut(model: ModelRoute, positions: [Int]) -> List<Piece> {
   var pieces = List.filled(positions.size + 1, Piece { stops: [], legs: [] })
-  for at, stop in plain.stops {
+  for at, stop in model.stops {
     edit piece = pieces[positions.count(position => position <= at)]
-    if not piece.stops.is_empty() { piece.legs.push(plain.legs[at - 1]) }
+    if not piece.stops.is_empty() { piece.legs.push(model.legs[at - 1]) }
     piece.stops.push(stop)
   }
 
@@ -22,7 +22,7 @@ pub fn Piece.backwards(self) -> Piece { Piece { stops: @stops.reversed(), legs: 
 pub fn seam_count(pieces: [Piece]) -> Size { pieces.count(piece => not piece.stops.is_empty()) - 1 }
 
 // Uses each of `seams` once. It's none if the route is too large.
-pub fn put_together(pieces: [Piece], seams: [Span]) -> PlainRoute? {
+pub fn put_together(pieces: [Piece], seams: [Span]) -> ModelRoute? {
   expect seams.size == seam_count(pieces)
 
   var stops = List<Stop>(), legs = List<Span>()
@@ -32,7 +32,7 @@ pub fn put_together(pieces: [Piece], seams: [Span]) -> PlainRoute? {
     legs.extend(piece.legs)
   }
 
-  PlainRoute(stops, legs) catch _ { none }
+  ModelRoute(stops, legs) catch _ { none }
 }
 
-pub fn expect_summary(run: Run, plain: PlainRoute) { expect PlainRun(run) == plain.endings[0] }
+pub fn expect_summary(run: Run, model: ModelRoute) { expect ModelRun(run) == model.endings[0] }

@@ -2,7 +2,7 @@
 
 import random
 import time_windows { IndexedRoute, Overflow, Route, Run, Span, Stop }
-import ./plain { PlainRoute, PlainRun }
+import ./route_model { ModelRoute, ModelRun }
 
 table named(letter: Char) -> Stop {
   'D'  => Stop(0, 0, 300)
@@ -67,39 +67,39 @@ pub fn Dice.stop(edit self) -> Stop {
 }
 
 // A route of up to `size` stops. It leaves out those that would make it too large.
-pub fn Dice.route(edit self, size: Int) -> PlainRoute {
-  var plain = PlainRoute([Stop(0), @stop()], [0])
-  if @roll(0, 1) == 0 { plain = PlainRoute([@stop(), Stop(0)], [0]) }
+pub fn Dice.route(edit self, size: Int) -> ModelRoute {
+  var model = ModelRoute([Stop(0), @stop()], [0])
+  if @roll(0, 1) == 0 { model = ModelRoute([@stop(), Stop(0)], [0]) }
   for _ in 2..size {
-    at = @roll(1, plain.stops.size - 1)
-    plain = plain.replaced(at, at, [@stop()], @spans(2)) catch _ { continue }
+    at = @roll(1, model.stops.size - 1)
+    model = model.replaced(at, at, [@stop()], @spans(2)) catch _ { continue }
   }
 
-  plain
+  model
 }
 
-pub fn indexed(plain: PlainRoute) -> IndexedRoute { IndexedRoute(Route(plain.stops, plain.legs)) }
+pub fn indexed(model: ModelRoute) -> IndexedRoute { IndexedRoute(Route(model.stops, model.legs)) }
 
 // Expects the same stops and legs, and that every stretch reads as a replay of it does.
-pub fn expect_same(round: IndexedRoute, plain: PlainRoute) {
-  expect round.route.stops == plain.stops and round.route.legs == plain.legs
-  expect round == indexed(plain)
+pub fn expect_same(round: IndexedRoute, model: ModelRoute) {
+  expect round.route.stops == model.stops and round.route.legs == model.legs
+  expect round == indexed(model)
 
-  for from, first in plain.stops {
-    var forwards = PlainRun(Run(first))
-    var backwards: PlainRun? = forwards
-    for to in from + 1..=plain.stops.size {
+  for from, first in model.stops {
+    var forwards = ModelRun(Run(first))
+    var backwards: ModelRun? = forwards
+    for to in from + 1..=model.stops.size {
       if to > from + 1 {
-        (leg, last) = (plain.legs[to - 2], PlainRun(Run(plain.stops[to - 1])))
+        (leg, last) = (model.legs[to - 2], ModelRun(Run(model.stops[to - 1])))
         forwards = forwards.join(leg, last)
         if backwards is some(rest) {
           backwards = last.join(leg, rest) catch _ { none }
         }
       }
 
-      expect PlainRun(round.stretch(from, to)) == forwards
+      expect ModelRun(round.stretch(from, to)) == forwards
       if backwards is some(expected) {
-        expect PlainRun(round.stretch_backwards(from, to)) == expected
+        expect ModelRun(round.stretch_backwards(from, to)) == expected
       } else {
         expect round.stretch_backwards(from, to) fails Overflow {}
       }

@@ -1,7 +1,7 @@
 // Compares prepared routes with summaries that are made from scratch.
 
 import time_windows { Overflow, Route, Run, Stop }
-import ./model { Plan, Short, Visit }
+import ./clock_model { Plan, Short, Visit }
 
 test "every beginning and ending is prepared" (first: Visit, rest: List<Visit>) {
   Plan { stops, legs } = Plan(first, rest)

@@ -1,7 +1,7 @@
 // Compares summaries with what the model finds by trying every start.
 
 import time_windows { Run }
-import ./model { Plan, Visit }
+import ./clock_model { Plan, Visit }
 
 fn expect_agreement(plan: Plan) {
   run = Run.of_stops(plan.stops, plan.legs)

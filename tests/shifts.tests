@@ -2,7 +2,7 @@
 
 import time_windows { IndexedRoute, Overflow, Route, Stop }
 import ./pieces { expect_summary }
-import ./plain { PlainRoute }
+import ./route_model { ModelRoute }
 import ./rounds { Dice, expect_same, huge, indexed, numbers, round_one }
 
 const bottom = Int.min_value()
@@ -119,8 +119,8 @@ test "a shift whose windows fit is refused if its waiting or lateness doesn't" {
 }
 
 // The model works in wider numbers. It's none if a window or the summary doesn't fit.
-fn plainly_shifted(plain: PlainRoute, from: Int, to: Int, offset: Int) -> PlainRoute? {
-  var stops = copy plain.stops
+fn model_shifted(model: ModelRoute, from: Int, to: Int, offset: Int) -> ModelRoute? {
+  var stops = copy model.stops
   for edit stop in stops[from..to] {
     var opens = i128(stop.opens), closes = i128(stop.closes)
     if stop.opens != bottom {
@@ -136,18 +136,18 @@ fn plainly_shifted(plain: PlainRoute, from: Int, to: Int, offset: Int) -> PlainR
     stop = Stop(stop.duration, Int(opens), Int(closes)) catch _ { panic("a window stays in order") }
   }
 
-  PlainRoute(stops, plain.legs) catch _ { none }
+  ModelRoute(stops, model.legs) catch _ { none }
 }
 
 // Returns whether the shift was made.
 fn compare(
   edit round: IndexedRoute,
-  edit plain: PlainRoute,
+  edit model: ModelRoute,
   from: Int,
   to: Int,
   offset: Int,
 ) -> Bool {
-  expected = plainly_shifted(plain, from, to, offset) else {
+  expected = model_shifted(model, from, to, offset) else {
     expect_refused(round.route, from, to, offset)
     return false
   }
@@ -157,7 +157,7 @@ fn compare(
   round.shift(from, to, offset)
   expect_same(round, expected)
   if offset != bottom { expect shifted(round.route, from, to, -offset) == before }
-  plain = expected
+  model = expected
   true
 }
 
@@ -171,11 +171,11 @@ test "shifts of every stretch of a short route agree with the model, one after a
   var made = 0, refused = 0
   for seed in 0..200 {
     var dice = Dice(seed)
-    var plain = dice.route(2 + seed % 7)
-    var round = indexed(plain)
-    for from in 0..plain.stops.size {
-      for to in from + 1..=plain.stops.size {
-        is_made = compare(edit round, edit plain, from, to, random_offset(edit dice))
+    var model = dice.route(2 + seed % 7)
+    var round = indexed(model)
+    for from in 0..model.stops.size {
+      for to in from + 1..=model.stops.size {
+        is_made = compare(edit round, edit model, from, to, random_offset(edit dice))
         if is_made { made += 1 } else { refused += 1 }
       }
     }
@@ -186,10 +186,10 @@ test "shifts of every stretch of a short route agree with the model, one after a
 
 test "shifts of a generated route agree with the model" (seed: u32, size: u8, offset: Int) {
   var dice = Dice(seed)
-  var plain = dice.route(Int(size) % 40)
-  var round = indexed(plain)
+  var model = dice.route(Int(size) % 40)
+  var round = indexed(model)
   for each_offset in [random_offset(edit dice), offset, random_offset(edit dice)] {
-    from = dice.roll(0, plain.stops.size - 1)
-    _ = compare(edit round, edit plain, from, dice.roll(from + 1, plain.stops.size), each_offset)
+    from = dice.roll(0, model.stops.size - 1)
+    _ = compare(edit round, edit model, from, dice.roll(from + 1, model.stops.size), each_offset)
   }
 }

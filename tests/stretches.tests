@@ -37,13 +37,13 @@ test "a stretch that's too large backwards makes nothing else fail" {
 
 fn compare_stretches(seed: Int, size: Int) {
   var dice = Dice(seed)
-  var plain = dice.route(size)
-  var round = indexed(plain)
-  expect_same(round, plain)
+  var model = dice.route(size)
+  var round = indexed(model)
+  expect_same(round, model)
 
   for _ in 0..4 {
-    from = dice.roll(1, plain.stops.size - 1)
-    to = dice.roll(from, min(from + 3, plain.stops.size - 1))
+    from = dice.roll(1, model.stops.size - 1)
+    to = dice.roll(from, min(from + 3, model.stops.size - 1))
     stops = List.filled_by(dice.roll(0, 3), _ => dice.stop())
     legs = dice.spans(stops.size + 1)
 
@@ -55,14 +55,14 @@ fn compare_stretches(seed: Int, size: Int) {
     }
 
     fits = {
-      plain = plain.replaced(from, to, stops, legs)
+      model = model.replaced(from, to, stops, legs)
       true
     } catch _ {
       false
     }
 
     expect is_made == fits
-    expect_same(round, plain)
+    expect_same(round, model)
   }
 }
 

@@ -2,7 +2,7 @@
 
 import time_windows { IndexedRoute, Overflow, Run, Span }
 import ./pieces { Piece, cut, expect_summary, put_together, seam_count }
-import ./plain { PlainRoute }
+import ./route_model { ModelRoute }
 import ./rounds { Dice, expect_same, indexed, numbers, one_way_round, round, round_one }
 
 type Change = move(Int, Int, Int) | swap(Int, Int, Int, Int) | reverse(Int, Int)
@@ -60,21 +60,21 @@ test "a reversal that's too large is refused, and leaves the route as it was" {
 }
 
 // The pieces of the changed route, in order.
-fn Change.pieces(self, plain: PlainRoute) -> List<Piece> {
+fn Change.pieces(self, model: ModelRoute) -> List<Piece> {
   match self {
     :move(from, to, before) => {
-      var pieces = cut(plain, [from, to, before].sorted())
+      var pieces = cut(model, [from, to, before].sorted())
       moved = pieces.remove(if before < from { 2 } else { 1 })
       pieces.insert(if before < from { 1 } else { 2 }, moved)
       pieces
     }
     :swap(from, to, other_from, other_to) => {
-      var pieces = cut(plain, [from, to, other_from, other_to].sorted())
+      var pieces = cut(model, [from, to, other_from, other_to].sorted())
       pieces.swap(1, 3)
       pieces
     }
     :reverse(from, to) => {
-      var pieces = cut(plain, [from, to])
+      var pieces = cut(model, [from, to])
       pieces[1] = pieces[1].backwards()
       pieces
     }
@@ -82,20 +82,20 @@ fn Change.pieces(self, plain: PlainRoute) -> List<Piece> {
 }
 
 // Returns whether the change was made.
-fn Change.compare(self, edit dice: Dice, edit route: IndexedRoute, edit plain: PlainRoute) -> Bool {
-  pieces = @pieces(plain)
+fn Change.compare(self, edit dice: Dice, edit route: IndexedRoute, edit model: ModelRoute) -> Bool {
+  pieces = @pieces(model)
   seams = dice.spans(seam_count(pieces))
   changed = put_together(pieces, seams)
   if changed is some(expected) {
     expect_summary(@try_on(route, seams), expected)
     @make(edit route, seams)
-    plain = expected
+    model = expected
   } else {
     expect @try_on(route, seams) fails Overflow {}
     expect @make(edit route, seams) fails Overflow {}
   }
 
-  expect_same(route, plain)
+  expect_same(route, model)
   changed is not none
 }
 
@@ -121,10 +121,10 @@ test "every change to a short route agrees with the model, one after another" {
   var made = 0, refused = 0
   for seed in 0..80 {
     var dice = Dice(seed)
-    var plain = dice.route(3 + seed % 6)
-    var route = indexed(plain)
-    for change in every_change(plain.stops.size) {
-      if change.compare(edit dice, edit route, edit plain) { made += 1 } else { refused += 1 }
+    var model = dice.route(3 + seed % 6)
+    var route = indexed(model)
+    for change in every_change(model.stops.size) {
+      if change.compare(edit dice, edit route, edit model) { made += 1 } else { refused += 1 }
     }
   }
 
@@ -133,15 +133,15 @@ test "every change to a short route agrees with the model, one after another" {
 
 test "changes to a generated route agree with the model" (seed: u32, size: u8) {
   var dice = Dice(seed)
-  var plain = dice.route(Int(size) % 40)
-  var route = indexed(plain)
+  var model = dice.route(Int(size) % 40)
+  var route = indexed(model)
   for _ in 0..4 {
-    [a, b, c, d] = List.filled_by(4, _ => dice.roll(1, plain.stops.size - 1)).sorted() else {
+    [a, b, c, d] = List.filled_by(4, _ => dice.roll(1, model.stops.size - 1)).sorted() else {
       panic("there are four positions")
     }
 
     if a == b or c == d { continue }
     changes = [Change.reverse(a, d), :move(a, b, d), :move(c, d, a), :swap(c, d, a, b)]
-    _ = changes[dice.roll(0, 3)].compare(edit dice, edit route, edit plain)
+    _ = changes[dice.roll(0, 3)].compare(edit dice, edit route, edit model)
   }
 }

@@ -1,9 +1,9 @@
-// Compares the package with its plain version, on routes whose numbers are ordinary, or near the
-// limits of 32 or 64 bits.
+// Inserts, removes and replaces stops, on routes whose numbers are ordinary, or near the limits of
+// 32 or 64 bits.
 
 import random
 import time_windows { Overflow, Route, Run, Span, Stop }
-import ./plain { PlainRoute, PlainRun }
+import ./route_model { ModelRoute, ModelRun }
 
 const top32 = (1 << 31) - 1
 const odd_spans = [top32 / 2, top32 - 9000, top32, top32 + 1, 1 << 32, 1 << 62, Int.max_value()]
@@ -47,7 +47,7 @@ fn Maker.stop(edit self, position: Int) -> Stop {
 }
 
 // Each end may have a few stops whose windows have no limit on one side, or on both.
-fn Maker.route(edit self, size: Size) -> PlainRoute {
+fn Maker.route(edit self, size: Size) -> ModelRoute {
   oddness = replace(edit @oddness, 0)
   var stops = List.filled_by(size, position => @stop(position))
   legs = List<Span>.filled_by(size - 1, _ => @span())
@@ -60,19 +60,19 @@ fn Maker.route(edit self, size: Size) -> PlainRoute {
     stop = Stop(stop.duration, opens, @pick([stop.closes, Int.max_value()]))
   }
 
-  PlainRoute(stops, legs)
+  ModelRoute(stops, legs)
 }
 
-fn expect_same(route: Route, plain: PlainRoute) {
-  expect route.stops == plain.stops and route.legs == plain.legs
-  expect PlainRun(route.summary()) == plain.endings[0]
-  for i in 0..plain.stops.size {
-    expect PlainRun(route.beginning(i + 1)) == plain.beginnings[i]
-    expect PlainRun(route.ending(i)) == plain.endings[i]
+fn expect_same(route: Route, model: ModelRoute) {
+  expect route.stops == model.stops and route.legs == model.legs
+  expect ModelRun(route.summary()) == model.endings[0]
+  for i in 0..model.stops.size {
+    expect ModelRun(route.beginning(i + 1)) == model.beginnings[i]
+    expect ModelRun(route.ending(i)) == model.endings[i]
   }
 
   // Routes are compared field by field, so none of those may depend on the changes that led here.
-  expect route == Route(plain.stops, plain.legs)
+  expect route == Route(model.stops, model.legs)
 }
 
 data Change { from: Int, to: Int, stops: List<Stop>, legs: List<Span> }
@@ -108,22 +108,22 @@ fn Change.make(self, edit route: Route) fails Overflow {
   }
 }
 
-fn Change.compare(self, edit route: Route, edit plain: PlainRoute) {
-  changed: PlainRoute? = plain.replaced(@from, @to, @stops, @legs) catch _ { none }
+fn Change.compare(self, edit route: Route, edit model: ModelRoute) {
+  changed: ModelRoute? = model.replaced(@from, @to, @stops, @legs) catch _ { none }
   if changed is some(expected) {
-    expect PlainRun(@try_on(route)) == expected.endings[0]
+    expect ModelRun(@try_on(route)) == expected.endings[0]
     @make(edit route)
-    plain = expected
+    model = expected
   } else {
     expect @try_on(route) fails Overflow {}
     expect @make(edit route) fails Overflow {}
   }
 
-  expect_same(route, plain)
+  expect_same(route, model)
 }
 
 // The change that would take this one back.
-fn Change.undoing(self, before: PlainRoute) -> Change {
+fn Change.undoing(self, before: ModelRoute) -> Change {
   Change {
     from: @from,
     to: @from + @stops.size,
@@ -134,37 +134,37 @@ fn Change.undoing(self, before: PlainRoute) -> Change {
 
 fn compare_changes(seed: Int, size: Size, count: Int) {
   var maker = Maker(seed)
-  var plain = maker.route(size)
-  var route = Route(plain.stops, plain.legs)
+  var model = maker.route(size)
+  var route = Route(model.stops, model.legs)
   for _ in 0..count {
-    change = maker.change(plain.stops.size)
-    undoing = change.undoing(plain)
-    before = copy plain
-    change.compare(edit route, edit plain)
+    change = maker.change(model.stops.size)
+    undoing = change.undoing(model)
+    before = copy model
+    change.compare(edit route, edit model)
 
     // This brings a route back from extreme numbers to ordinary ones.
-    if plain != before and maker.rng.chance(0.4) { undoing.compare(edit route, edit plain) }
+    if model != before and maker.rng.chance(0.4) { undoing.compare(edit route, edit model) }
   }
 }
 
-test "any join is the same as the plain one" (a: Run, travel: Span, b: Run) {
-  tuned: PlainRun? = PlainRun(a.join(travel, b)) catch _ { none }
-  plain: PlainRun? = PlainRun(a).join(travel, PlainRun(b)) catch _ { none }
-  expect tuned == plain
+test "any join is the same as the model's" (a: Run, travel: Span, b: Run) {
+  joined: ModelRun? = ModelRun(a.join(travel, b)) catch _ { none }
+  model: ModelRun? = ModelRun(a).join(travel, ModelRun(b)) catch _ { none }
+  expect joined == model
 }
 
-test "generated routes change as the plain ones do" (seed: u32, size: u8) {
+test "generated routes change as the model's do" (seed: u32, size: u8) {
   compare_changes(seed, 2 + Int(size), 6)
 }
 
 test "a total may outgrow 32 bits just as a window absorbs a change" { compare_changes(2, 71, 6) }
 
-test "short routes change as the plain ones do" {
+test "short routes change as the model's do" {
   set_time_limit(120s)
   for seed in 0..600 { compare_changes(seed, 2 + seed % 40, 12) }
 }
 
-test "long routes change as the plain ones do" {
+test "long routes change as the model's do" {
   set_time_limit(120s)
   for seed in 0..120 { compare_changes(seed, 600, 8) }
 }

@@ -1,5 +1,5 @@
-// A slow, plain model, which walks the stops one tick of the clock at a time. It calls none of the
-// package's arithmetic.
+// A slow model for small numbers, which walks the stops one tick of the clock at a time. It calls
+// none of the package's arithmetic.
 
 import time_windows { Outcome, Span, Stop }
 
