@@ -3,7 +3,8 @@
 import time_windows { IndexedRoute, Overflow, Run, Span }
 import ./pieces { Piece, cut, expect_summary, put_together, seam_count }
 import ./route_model { ModelRoute }
-import ./rounds { Dice, expect_same, indexed, numbers, round, round_one, round_two }
+import ./dice { Dice, Mix }
+import ./rounds { expect_same, indexed, numbers, round, round_one, round_two }
 
 // Each case has the positions in the first route, and then those in the second.
 type Change = exchange(Int, Int, Int, Int) | swap_tails(Int, Int)
@@ -108,8 +109,8 @@ fn Dice.change(edit self, size: Int, other_size: Int) -> Change {
 }
 
 // Returns how many of the two routes fitted, for each change.
-fn compare_changes(seed: Int, size: Int, count: Int) -> List<Int> {
-  var dice = Dice(seed), fitted = List<Int>()
+fn compare_changes(mix: Mix, seed: Int, size: Int, count: Int) -> List<Int> {
+  var dice = Dice(mix, seed), fitted = List<Int>()
   var one = dice.route(size), two = dice.route(dice.roll(0, size))
   var pair = Pair { one: indexed(one), two: indexed(two) }
   for _ in 0..count {
@@ -138,12 +139,15 @@ fn compare_changes(seed: Int, size: Int, count: Int) -> List<Int> {
 }
 
 test "changes between generated routes agree with the model" (seed: u32, size: u8) {
-  _ = compare_changes(seed, Int(size) % 30, 4)
+  _ = compare_changes(each(Mix.all), seed, Int(size) % 30, 4)
 }
 
 test "changes between short routes agree with the model, whether both, one or neither would fit" {
   set_time_limit(120s)
   var fitted = List<Int>()
-  for seed in 0..400 { fitted += compare_changes(seed, 2 + seed % 9, 20) }
+  for seed in 0..400 {
+    fitted += compare_changes(:scattered, seed, 2 + seed % 9, 20)
+  }
+
   for count in 0..=2 { expect fitted.count(each_count => each_count == count) > 10 }
 }

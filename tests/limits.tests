@@ -1,7 +1,8 @@
 // Asks whether a run's recommended range has an earliest start, and whether it has a latest.
 
 import time_windows { IndexedRoute, Overflow, Route, Run, Span, Stop }
-import ./rounds { Dice, huge }
+import ./dice { Dice }
+import ./rounds { huge }
 
 // The duration, waiting, lateness, and earliest and latest starts, with none for no limit.
 fn reading(run: Run) -> (Int, Int, Int, Int?, Int?) {
@@ -118,8 +119,8 @@ fn sparse_stop(edit dice: Dice, unit: Int) -> Stop {
 }
 
 test "readings and trials have just the limits of their stops" (seed: Int) {
-  var dice = Dice(seed)
-  unit = [1, 40_000_000, huge / 50][dice.roll(0, 2)]
+  var dice = Dice(:scattered, seed)
+  unit = dice.pick([1, 40_000_000, huge / 50])
   stops = List.filled_by(dice.roll(2, 10), _ => sparse_stop(edit dice, unit))
   legs = List<Span>.filled_by(stops.size - 1, _ => dice.roll(0, 6) * unit)
   round = IndexedRoute(Route(stops, legs))

@@ -1,67 +1,9 @@
 // Inserts, removes and replaces stops, on routes whose numbers are ordinary, or near the limits of
 // 32 or 64 bits.
 
-import random
 import time_windows { Overflow, Route, Run, Span, Stop }
+import ./dice { Dice, Mix }
 import ./route_model { ModelRoute, ModelRun }
-
-const top32 = (1 << 31) - 1
-const odd_spans = [top32 / 2, top32 - 9000, top32, top32 + 1, 1 << 32, 1 << 62, Int.max_value()]
-
-const odd_times = [
-  Int.min_value(),
-  -1 << 62,
-  -top32 - 2,
-  -top32 - 1,
-  top32,
-  top32 + 1,
-  Int.max_value(),
-]
-
-// Makes stops and travel times. Of every 100 numbers, about `oddness` are extreme.
-type Maker { rng: random.Rng, origin: Int, unit: Int, pace: Int, oddness: Int }
-
-fn Maker.new(seed: Int) -> Maker {
-  var maker = Maker { rng: random.new(seed), origin: 0, unit: 1, pace: 0, oddness: 0 }
-  maker.origin = maker.pick([0, 0, 0, -9000, top32 - 9000, -top32 - 900, 1 << 41])
-  maker.unit = maker.pick([1, 1, 60, 60, 200_000, 4_000_000])
-  maker.pace = maker.pick([0, 12, 17, 30])
-  maker.oddness = maker.pick([0, 0, 1, 5, 30])
-  maker
-}
-
-fn Maker.pick(edit self, choices: [Int]) -> Int { choices[@rng.below(choices.size)] }
-
-fn Maker.is_odd(edit self) -> Bool { @rng.below(100) < @oddness }
-
-fn Maker.span(edit self) -> Span {
-  if @is_odd() { @pick(odd_spans) } else { @rng.below(18) * @unit }
-}
-
-fn Maker.stop(edit self, position: Int) -> Stop {
-  var opens = @origin + (position * @pace + @rng.below(60)) * @unit
-  var closes = opens + @rng.below(180) * @unit
-  if @is_odd() { opens = @pick(odd_times) }
-  if @is_odd() { closes = @pick(odd_times) }
-  Stop(@span(), min(opens, closes), max(opens, closes))
-}
-
-// Each end may have a few stops whose windows have no limit on one side, or on both.
-fn Maker.route(edit self, size: Size) -> ModelRoute {
-  oddness = replace(edit @oddness, 0)
-  var stops = List.filled_by(size, position => @stop(position))
-  legs = List<Span>.filled_by(size - 1, _ => @span())
-  @oddness = oddness
-
-  open_ends = @pick([0, 0, 1, 3])
-  for i, edit stop in stops {
-    if min(i, size - 1 - i) >= open_ends { continue }
-    opens = @pick([Int.min_value(), stop.opens])
-    stop = Stop(stop.duration, opens, @pick([stop.closes, Int.max_value()]))
-  }
-
-  ModelRoute(stops, legs)
-}
 
 fn expect_same(route: Route, model: ModelRoute) {
   expect route.stops == model.stops and route.legs == model.legs
@@ -77,14 +19,14 @@ fn expect_same(route: Route, model: ModelRoute) {
 
 data Change { from: Int, to: Int, stops: List<Stop>, legs: List<Span> }
 
-fn Maker.change(edit self, size: Int) -> Change {
-  from = 1 + @rng.below(size - 1)
+fn Dice.change(edit self, size: Int) -> Change {
+  from = @roll(1, size - 1)
   count = @pick([0, 1, 1, 2, 3])
   Change {
     from,
     to: min(from + @pick([0, 0, 1, 1, 2, 4]), size - 1),
     stops: List.filled_by(count, _ => @stop(from)),
-    legs: List<Span>.filled_by(count + 1, _ => @span()),
+    legs: @spans(count + 1),
   }
 }
 
@@ -132,18 +74,18 @@ fn Change.undoing(self, before: ModelRoute) -> Change {
   }
 }
 
-fn compare_changes(seed: Int, size: Size, count: Int) {
-  var maker = Maker(seed)
-  var model = maker.route(size)
+fn compare_changes(mix: Mix, seed: Int, size: Size, count: Int) {
+  var dice = Dice(mix, seed)
+  var model = dice.route(size)
   var route = Route(model.stops, model.legs)
   for _ in 0..count {
-    change = maker.change(model.stops.size)
+    change = dice.change(model.stops.size)
     undoing = change.undoing(model)
     before = copy model
     change.compare(edit route, edit model)
 
     // This brings a route back from extreme numbers to ordinary ones.
-    if model != before and maker.rng.chance(0.4) { undoing.compare(edit route, edit model) }
+    if model != before and dice.chance(0.4) { undoing.compare(edit route, edit model) }
   }
 }
 
@@ -154,19 +96,21 @@ test "any join is the same as the model's" (a: Run, travel: Span, b: Run) {
 }
 
 test "generated routes change as the model's do" (seed: u32, size: u8) {
-  compare_changes(seed, 2 + Int(size), 6)
+  compare_changes(each(Mix.all), seed, 2 + Int(size), 6)
 }
 
-test "a total may outgrow 32 bits just as a window absorbs a change" { compare_changes(2, 71, 6) }
+test "a total may outgrow 32 bits just as a window absorbs a change" {
+  compare_changes(:paced, 2, 71, 6)
+}
 
 test "short routes change as the model's do" {
   set_time_limit(120s)
-  for seed in 0..600 { compare_changes(seed, 2 + seed % 40, 12) }
+  for seed in 0..600 { compare_changes(:paced, seed, 2 + seed % 40, 12) }
 }
 
 test "long routes change as the model's do" {
   set_time_limit(120s)
-  for seed in 0..120 { compare_changes(seed, 600, 8) }
+  for seed in 0..120 { compare_changes(:paced, seed, 600, 8) }
 }
 
 test "a route can be a key, however it was reached" {

@@ -1,6 +1,5 @@
-// Routes for the tests of stretches: two that are worked out by hand, and random ones.
+// Routes that are worked out by hand, and ways to read them.
 
-import random
 import time_windows { IndexedRoute, Overflow, Route, Run, Span, Stop }
 import ./route_model { ModelRoute, ModelRun }
 
@@ -35,47 +34,6 @@ pub fn one_way_round() -> IndexedRoute {
 // The duration, waiting, lateness, and earliest and latest starts.
 pub fn numbers(run: Run) -> (Int, Int, Int, Int, Int) {
   (run.duration, run.waiting, run.lateness, run.earliest_start, run.latest_start)
-}
-
-// Makes stops and travel times. With the largest units, a few stops add up to more than an Int.
-pub type Dice { rng: random.Rng, unit: Int }
-
-pub fn Dice.new(seed: Int) -> Dice {
-  var rng = random.new(seed)
-  unit = [1, 60, 10_000_000, 1 << 52, 1 << 55, 1 << 56][rng.below(6)]
-  Dice { rng, unit }
-}
-
-// A number from `low` to `high`, including both.
-pub fn Dice.roll(edit self, low: Int, high: Int) -> Int { low + @rng.below(high - low + 1) }
-
-pub fn Dice.span(edit self) -> Span {
-  if @roll(1, 20) == 1 { Int.max_value() } else { @roll(0, 6) * @unit }
-}
-
-pub fn Dice.spans(edit self, count: Size) -> List<Span> {
-  List<Span>.filled_by(count, _ => @span())
-}
-
-pub fn Dice.stop(edit self) -> Stop {
-  opens = @roll(-50, 50) * @unit
-  Stop(
-    @roll(0, 3) * @unit,
-    if @roll(1, 8) == 1 { Int.min_value() } else { opens },
-    if @roll(1, 8) == 1 { Int.max_value() } else { opens + @roll(0, 30) * @unit },
-  )
-}
-
-// A route of up to `size` stops. It leaves out those that would make it too large.
-pub fn Dice.route(edit self, size: Int) -> ModelRoute {
-  var model = ModelRoute([Stop(0), @stop()], [0])
-  if @roll(0, 1) == 0 { model = ModelRoute([@stop(), Stop(0)], [0]) }
-  for _ in 2..size {
-    at = @roll(1, model.stops.size - 1)
-    model = model.replaced(at, at, [@stop()], @spans(2)) catch _ { continue }
-  }
-
-  model
 }
 
 pub fn indexed(model: ModelRoute) -> IndexedRoute { IndexedRoute(Route(model.stops, model.legs)) }

@@ -3,7 +3,8 @@
 import time_windows { IndexedRoute, Overflow, Route, Stop }
 import ./pieces { expect_summary }
 import ./route_model { ModelRoute }
-import ./rounds { Dice, expect_same, huge, indexed, numbers, round_one }
+import ./dice { Dice, Mix }
+import ./rounds { expect_same, huge, indexed, numbers, round_one }
 
 const bottom = Int.min_value()
 const top = Int.max_value()
@@ -162,7 +163,7 @@ fn compare(
 }
 
 fn random_offset(edit dice: Dice) -> Int {
-  size = [dice.span(), dice.span(), 1 << 31, 1 << 62][dice.roll(0, 3)]
+  size = dice.pick([dice.span(), dice.span(), 1 << 31, 1 << 62])
   if dice.roll(0, 1) == 0 { size } else { -size }
 }
 
@@ -170,7 +171,7 @@ test "shifts of every stretch of a short route agree with the model, one after a
   set_time_limit(120s)
   var made = 0, refused = 0
   for seed in 0..200 {
-    var dice = Dice(seed)
+    var dice = Dice(:scattered, seed)
     var model = dice.route(2 + seed % 7)
     var round = indexed(model)
     for from in 0..model.stops.size {
@@ -185,7 +186,7 @@ test "shifts of every stretch of a short route agree with the model, one after a
 }
 
 test "shifts of a generated route agree with the model" (seed: u32, size: u8, offset: Int) {
-  var dice = Dice(seed)
+  var dice = Dice(each(Mix.all), seed)
   var model = dice.route(Int(size) % 40)
   var round = indexed(model)
   for each_offset in [random_offset(edit dice), offset, random_offset(edit dice)] {

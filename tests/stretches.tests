@@ -1,7 +1,8 @@
 // Reads stretches, and compares them with replays of their stops.
 
 import time_windows { IndexedRoute, Overflow, Route, Run, Stop }
-import ./rounds { Dice, expect_same, huge, indexed, numbers, one_way_round, round_one, round_two }
+import ./dice { Dice, Mix }
+import ./rounds { expect_same, huge, indexed, numbers, one_way_round, round_one, round_two }
 
 test "a stretch reads forwards and backwards, and follows a removal" {
   var one = round_one()
@@ -35,8 +36,8 @@ test "a stretch that's too large backwards makes nothing else fail" {
   expect round.stretch_backwards(0, 5) succeeds
 }
 
-fn compare_stretches(seed: Int, size: Int) {
-  var dice = Dice(seed)
+fn compare_stretches(mix: Mix, seed: Int, size: Int) {
+  var dice = Dice(mix, seed)
   var model = dice.route(size)
   var round = indexed(model)
   expect_same(round, model)
@@ -44,7 +45,7 @@ fn compare_stretches(seed: Int, size: Int) {
   for _ in 0..4 {
     from = dice.roll(1, model.stops.size - 1)
     to = dice.roll(from, min(from + 3, model.stops.size - 1))
-    stops = List.filled_by(dice.roll(0, 3), _ => dice.stop())
+    stops = List.filled_by(dice.roll(0, 3), _ => dice.stop(from))
     legs = dice.spans(stops.size + 1)
 
     is_made = {
@@ -67,13 +68,13 @@ fn compare_stretches(seed: Int, size: Int) {
 }
 
 test "every stretch of a generated route reads as a replay does" (seed: u32, size: u8) {
-  compare_stretches(seed, Int(size) % 40)
+  compare_stretches(each(Mix.all), seed, Int(size) % 40)
 }
 
 test "every stretch reads as a replay does, after changes that are made or refused" {
   set_time_limit(120s)
-  for seed in 0..300 { compare_stretches(seed, seed % 20) }
-  for seed in 0..12 { compare_stretches(seed, 140) }
+  for seed in 0..300 { compare_stretches(:scattered, seed, seed % 20) }
+  for seed in 0..12 { compare_stretches(:scattered, seed, 140) }
 }
 
 test "an indexed route can be a key, however it was reached" {

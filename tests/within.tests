@@ -3,7 +3,8 @@
 import time_windows { IndexedRoute, Overflow, Run, Span }
 import ./pieces { Piece, cut, expect_summary, put_together, seam_count }
 import ./route_model { ModelRoute }
-import ./rounds { Dice, expect_same, indexed, numbers, one_way_round, round, round_one }
+import ./dice { Dice, Mix }
+import ./rounds { expect_same, indexed, numbers, one_way_round, round, round_one }
 
 type Change = move(Int, Int, Int) | swap(Int, Int, Int, Int) | reverse(Int, Int)
 
@@ -120,7 +121,7 @@ test "every change to a short route agrees with the model, one after another" {
   set_time_limit(120s)
   var made = 0, refused = 0
   for seed in 0..80 {
-    var dice = Dice(seed)
+    var dice = Dice(:scattered, seed)
     var model = dice.route(3 + seed % 6)
     var route = indexed(model)
     for change in every_change(model.stops.size) {
@@ -132,7 +133,7 @@ test "every change to a short route agrees with the model, one after another" {
 }
 
 test "changes to a generated route agree with the model" (seed: u32, size: u8) {
-  var dice = Dice(seed)
+  var dice = Dice(each(Mix.all), seed)
   var model = dice.route(Int(size) % 40)
   var route = indexed(model)
   for _ in 0..4 {
