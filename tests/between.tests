@@ -3,8 +3,9 @@
 import time_windows { IndexedRoute, Overflow, Run, Span }
 import ./pieces { Piece, cut, expect_summary, put_together, seam_count }
 import ./route_model { ModelRoute }
+import ./changes { expect_same, indexed }
 import ./dice { Dice, Mix }
-import ./rounds { expect_same, indexed, numbers, round, round_one, round_two }
+import ./rounds { numbers, round, round_one, round_two }
 
 // Each case has the positions in the first route, and then those in the second.
 type Change = exchange(Int, Int, Int, Int) | swap_tails(Int, Int)

@@ -105,7 +105,7 @@ fn Dice.scattered_route(edit self, size: Int) -> ModelRoute {
   if @roll(0, 1) == 0 { model = ModelRoute([@scattered_stop(), Stop(0)], [0]) }
   for _ in 2..size {
     at = @roll(1, model.stops.size - 1)
-    model = model.replaced(at, at, [@scattered_stop()], @spans(2)) catch _ { continue }
+    model = model.replaced(at, at, [@scattered_stop()], @spans(2)) else continue
   }
 
   model

@@ -1,7 +1,6 @@
 // Routes that are worked out by hand, and ways to read them.
 
-import time_windows { IndexedRoute, Overflow, Route, Run, Span, Stop }
-import ./route_model { ModelRoute, ModelRun }
+import time_windows { IndexedRoute, Route, Run, Span, Stop }
 
 table named(letter: Char) -> Stop {
   'D'  => Stop(0, 0, 300)
@@ -34,33 +33,4 @@ pub fn one_way_round() -> IndexedRoute {
 // The duration, waiting, lateness, and earliest and latest starts.
 pub fn numbers(run: Run) -> (Int, Int, Int, Int, Int) {
   (run.duration, run.waiting, run.lateness, run.earliest_start, run.latest_start)
-}
-
-pub fn indexed(model: ModelRoute) -> IndexedRoute { IndexedRoute(Route(model.stops, model.legs)) }
-
-// Expects the same stops and legs, and that every stretch reads as a replay of it does.
-pub fn expect_same(round: IndexedRoute, model: ModelRoute) {
-  expect round.route.stops == model.stops and round.route.legs == model.legs
-  expect round == indexed(model)
-
-  for from, first in model.stops {
-    var forwards = ModelRun(Run(first))
-    var backwards: ModelRun? = forwards
-    for to in from + 1..=model.stops.size {
-      if to > from + 1 {
-        (leg, last) = (model.legs[to - 2], ModelRun(Run(model.stops[to - 1])))
-        forwards = forwards.join(leg, last)
-        if backwards is some(rest) {
-          backwards = last.join(leg, rest) catch _ { none }
-        }
-      }
-
-      expect ModelRun(round.stretch(from, to)) == forwards
-      if backwards is some(expected) {
-        expect ModelRun(round.stretch_backwards(from, to)) == expected
-      } else {
-        expect round.stretch_backwards(from, to) fails Overflow {}
-      }
-    }
-  }
 }

@@ -49,7 +49,30 @@ pub fn ModelRoute.new(take stops: List<Stop>, take legs: List<Span>) -> ModelRou
   ModelRoute { stops, legs, beginnings, endings }
 }
 
-pub fn ModelRoute.replaced(self, from: Int, to: Int, stops: [Stop], legs: [Span]) -> ModelRoute
-    fails Overflow {
-  ModelRoute(@stops[..from] + stops + @stops[to..], @legs[..from - 1] + legs + @legs[to..])
+// The changed route, or none if it would be too large.
+pub fn ModelRoute.replaced(self, from: Int, to: Int, stops: [Stop], legs: [Span]) -> ModelRoute? {
+  new_stops = @stops[..from] + stops + @stops[to..]
+  ModelRoute(new_stops, @legs[..from - 1] + legs + @legs[to..]) catch _ { none }
+}
+
+// This works in wider numbers. It's none if a window or the summary doesn't fit.
+pub fn ModelRoute.shifted(self, from: Int, to: Int, offset: Int) -> ModelRoute? {
+  (bottom, top) = (Int.min_value(), Int.max_value())
+  var stops = copy @stops
+  for edit stop in stops[from..to] {
+    var opens = i128(stop.opens), closes = i128(stop.closes)
+    if stop.opens != bottom {
+      opens += offset
+      if not (bottom < opens <= top) { return none }
+    }
+
+    if stop.closes != top {
+      closes += offset
+      if not (bottom <= closes < top) { return none }
+    }
+
+    stop = Stop(stop.duration, Int(opens), Int(closes)) catch _ { panic("a window stays in order") }
+  }
+
+  ModelRoute(stops, @legs) catch _ { none }
 }

@@ -1,30 +1,15 @@
 // Shifts the windows of stretches.
 
-import time_windows { IndexedRoute, Overflow, Route, Stop }
-import ./pieces { expect_summary }
-import ./route_model { ModelRoute }
+import time_windows { IndexedRoute, Route, Stop }
+import ./changes { changed, compare, expect_refused, indexed }
 import ./dice { Dice, Mix }
-import ./rounds { expect_same, huge, indexed, numbers, round_one }
+import ./rounds { huge, numbers, round_one }
 
 const bottom = Int.min_value()
 const top = Int.max_value()
 
-// Tries the shift, and then makes it, with the stretches prepared and without.
-fn shifted(take route: Route, from: Int, to: Int, offset: Int) -> Route {
-  var round = IndexedRoute(route)
-  tried = route.try_shift(from, to, offset)
-  route.shift(from, to, offset)
-  round.shift(from, to, offset)
-  expect route.summary() == tried and round == IndexedRoute(route)
-  route
-}
-
-fn expect_refused(route: Route, from: Int, to: Int, offset: Int) {
-  var changed = copy route, round = IndexedRoute(route)
-  expect changed.try_shift(from, to, offset) fails Overflow {}
-  expect changed.shift(from, to, offset) fails Overflow {}
-  expect round.shift(from, to, offset) fails Overflow {}
-  expect changed == route and round == IndexedRoute(route)
+fn shifted(route: Route, from: Int, to: Int, offset: Int) -> Route {
+  changed(IndexedRoute(route), :shift(from, to, offset)).route
 }
 
 fn window(stop: Stop) -> (Int, Int) { (stop.opens, stop.closes) }
@@ -89,15 +74,15 @@ test "a route of one stop can be shifted" {
 test "a side of a window that has no limit still has none" {
   offset = each(1440, -1440)
   route = Route([Stop(0), Stop(5, closes: 60), Stop(5, opens: 90), Stop(0)], [0, 7, 0])
-  changed = shifted(route, 0, 4, offset)
-  expect changed.stops
+  moved = shifted(route, 0, 4, offset)
+  expect moved.stops
     == [Stop(0), Stop(5, closes: 60 + offset), Stop(5, opens: 90 + offset), Stop(0)]
-  expect shifted(changed, 0, 4, -offset) == route
+  expect shifted(moved, 0, 4, -offset) == route
 }
 
 test "a limit can't leave Int's range, or land where it would mean no limit" {
   route = Route([Stop(0, -9, 9), Stop(0, bottom + 5, top - 5)], [0])
-  expect_refused(route, 0, 2, each(5, 6, top, -5, -6, bottom))
+  expect_refused([IndexedRoute(route)], :shift(0, 2, each(5, 6, top, -5, -6, bottom)))
 }
 
 test "a limit can go as far as a stop can hold it, and back" {
@@ -107,58 +92,26 @@ test "a limit can go as far as a stop can hold it, and back" {
     (Stop(0, opens: 0), top, (top, top)),
     (Stop(0, closes: -1), -top, (bottom, bottom)),
   )
-  changed = shifted(Route([stop], []), 0, 1, offset)
-  expect window(changed.stops[0]) == expected
-  expect shifted(changed, 0, 1, -offset) == Route([stop], [])
+  moved = shifted(Route([stop], []), 0, 1, offset)
+  expect window(moved.stops[0]) == expected
+  expect shifted(moved, 0, 1, -offset) == Route([stop], [])
 }
 
 test "a shift whose windows fit is refused if its waiting or lateness doesn't" {
   route = Route([Stop(0, -4 * huge, -4 * huge), Stop(0, 4 * huge, 4 * huge)], [0])
-  expect_refused(route, 1, 2, 2 * huge)
-  expect_refused(Route(route.stops.reversed(), [0]), 0, 1, 2 * huge)
+  expect_refused([IndexedRoute(route)], :shift(1, 2, 2 * huge))
+  expect_refused([IndexedRoute(Route(route.stops.reversed(), [0]))], :shift(0, 1, 2 * huge))
   expect shifted(route, 0, 2, 2 * huge).summary().waiting == 8 * huge
 }
 
-// The model works in wider numbers. It's none if a window or the summary doesn't fit.
-fn model_shifted(model: ModelRoute, from: Int, to: Int, offset: Int) -> ModelRoute? {
-  var stops = copy model.stops
-  for edit stop in stops[from..to] {
-    var opens = i128(stop.opens), closes = i128(stop.closes)
-    if stop.opens != bottom {
-      opens += offset
-      if not (bottom < opens <= top) { return none }
-    }
-
-    if stop.closes != top {
-      closes += offset
-      if not (bottom <= closes < top) { return none }
-    }
-
-    stop = Stop(stop.duration, Int(opens), Int(closes)) catch _ { panic("a window stays in order") }
+// Returns whether the shift was made. If so, shifting back has to undo it.
+fn compare_shift(edit rounds: List<IndexedRoute>, from: Int, to: Int, offset: Int) -> Bool {
+  before = copy rounds[0]
+  if not compare(edit rounds, :shift(from, to, offset)) { return false }
+  if offset != bottom {
+    expect changed(rounds[0], :shift(from, to, -offset)) == before
   }
 
-  ModelRoute(stops, model.legs) catch _ { none }
-}
-
-// Returns whether the shift was made.
-fn compare(
-  edit round: IndexedRoute,
-  edit model: ModelRoute,
-  from: Int,
-  to: Int,
-  offset: Int,
-) -> Bool {
-  expected = model_shifted(model, from, to, offset) else {
-    expect_refused(round.route, from, to, offset)
-    return false
-  }
-
-  before = copy round.route
-  expect_summary(round.route.try_shift(from, to, offset), expected)
-  round.shift(from, to, offset)
-  expect_same(round, expected)
-  if offset != bottom { expect shifted(round.route, from, to, -offset) == before }
-  model = expected
   true
 }
 
@@ -172,11 +125,11 @@ test "shifts of every stretch of a short route agree with the model, one after a
   var made = 0, refused = 0
   for seed in 0..200 {
     var dice = Dice(:scattered, seed)
-    var model = dice.route(2 + seed % 7)
-    var round = indexed(model)
-    for from in 0..model.stops.size {
-      for to in from + 1..=model.stops.size {
-        is_made = compare(edit round, edit model, from, to, random_offset(edit dice))
+    var rounds: List<IndexedRoute> = [indexed(dice.route(2 + seed % 7))]
+    count = rounds[0].size()
+    for from in 0..count {
+      for to in from + 1..=count {
+        is_made = compare_shift(edit rounds, from, to, random_offset(edit dice))
         if is_made { made += 1 } else { refused += 1 }
       }
     }
@@ -187,10 +140,10 @@ test "shifts of every stretch of a short route agree with the model, one after a
 
 test "shifts of a generated route agree with the model" (seed: u32, size: u8, offset: Int) {
   var dice = Dice(each(Mix.all), seed)
-  var model = dice.route(Int(size) % 40)
-  var round = indexed(model)
+  var rounds: List<IndexedRoute> = [indexed(dice.route(Int(size) % 40))]
+  count = rounds[0].size()
   for each_offset in [random_offset(edit dice), offset, random_offset(edit dice)] {
-    from = dice.roll(0, model.stops.size - 1)
-    _ = compare(edit round, edit model, from, dice.roll(from + 1, model.stops.size), each_offset)
+    from = dice.roll(0, count - 1)
+    _ = compare_shift(edit rounds, from, dice.roll(from + 1, count), each_offset)
   }
 }

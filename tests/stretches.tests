@@ -1,8 +1,9 @@
 // Reads stretches, and compares them with replays of their stops.
 
 import time_windows { IndexedRoute, Overflow, Route, Run, Stop }
+import ./changes { compare, expect_same, indexed }
 import ./dice { Dice, Mix }
-import ./rounds { expect_same, huge, indexed, numbers, one_way_round, round_one, round_two }
+import ./rounds { huge, numbers, one_way_round, round_one, round_two }
 
 test "a stretch reads forwards and backwards, and follows a removal" {
   var one = round_one()
@@ -38,32 +39,16 @@ test "a stretch that's too large backwards makes nothing else fail" {
 
 fn compare_stretches(mix: Mix, seed: Int, size: Int) {
   var dice = Dice(mix, seed)
-  var model = dice.route(size)
-  var round = indexed(model)
-  expect_same(round, model)
+  model = dice.route(size)
+  var rounds: List<IndexedRoute> = [indexed(model)]
+  expect_same(rounds[0], model)
 
   for _ in 0..4 {
-    from = dice.roll(1, model.stops.size - 1)
-    to = dice.roll(from, min(from + 3, model.stops.size - 1))
+    last = rounds[0].size() - 1
+    from = dice.roll(1, last)
+    to = dice.roll(from, min(from + 3, last))
     stops = List.filled_by(dice.roll(0, 3), _ => dice.stop(from))
-    legs = dice.spans(stops.size + 1)
-
-    is_made = {
-      round.replace(from, to, stops, legs)
-      true
-    } catch _ {
-      false
-    }
-
-    fits = {
-      model = model.replaced(from, to, stops, legs)
-      true
-    } catch _ {
-      false
-    }
-
-    expect is_made == fits
-    expect_same(round, model)
+    _ = compare(edit rounds, :replace(from, to, stops, dice.spans(stops.size + 1)))
   }
 }
 

@@ -3,8 +3,9 @@
 import time_windows { IndexedRoute, Overflow, Run, Span }
 import ./pieces { Piece, cut, expect_summary, put_together, seam_count }
 import ./route_model { ModelRoute }
+import ./changes { expect_same, indexed }
 import ./dice { Dice, Mix }
-import ./rounds { expect_same, indexed, numbers, one_way_round, round, round_one }
+import ./rounds { numbers, one_way_round, round, round_one }
 
 type Change = move(Int, Int, Int) | swap(Int, Int, Int, Int) | reverse(Int, Int)
 
