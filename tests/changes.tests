@@ -1,8 +1,10 @@
 // Tries a change, makes it, and compares both with the model. Every test of a change starts here.
 //
-// A worked case calls `changed` or `expect_refused`, and a drawn one calls `compare`.
+// A worked case calls `changed`, `both_changed` or `expect_refused`, and a drawn one calls
+// `compare`. A list of rounds has the one route that a change is made to, or the two.
 
 import time_windows { IndexedRoute, Overflow, Route, Run, Span, Stop }
+import ./pieces { cut, put_together }
 import ./route_model { ModelRoute, ModelRun }
 
 // Each case holds the arguments of the call that has its name.
@@ -11,12 +13,29 @@ pub type Change =
   | remove(Int, Int, Int)
   | replace(Int, Int, List<Stop>, List<Span>)
   | shift(Int, Int, Int)
+  | reverse(Int, Int, Int, Int)
+  | move(Int, Int, Int, List<Span>)
+  | swap(Int, Int, Int, Int, List<Span>)
+
+  // These have the arguments for the first route, and then those for the second.
+  | exchange(Int, Int, List<Span>, Int, Int, List<Span>)
+  | swap_tails(Int, Int, Int, Int)
 
 // The route after a change that has to be made.
 pub fn changed(round: IndexedRoute, change: Change) -> IndexedRoute {
   var rounds: List<IndexedRoute> = [round]
   expect compare(edit rounds, change)
   rounds[0]
+}
+
+pub fn both_changed(
+  one: IndexedRoute,
+  two: IndexedRoute,
+  change: Change,
+) -> (IndexedRoute, IndexedRoute) {
+  var rounds: List<IndexedRoute> = [one, two]
+  expect compare(edit rounds, change)
+  (rounds[0], rounds[1])
 }
 
 pub fn expect_refused(take rounds: List<IndexedRoute>, change: Change) {
@@ -33,14 +52,14 @@ pub fn compare(edit rounds: List<IndexedRoute>, change: Change) -> Bool {
   if is_made {
     expect change.try_on(rounds).map(run => ModelRun(run)) == after.map(model => model.endings[0])
     change.make(edit rounds)
-    change.make_on_plain(edit plain)
+    if change.is_plain() { change.make_on_plain(edit plain) }
   } else {
     expect change.try_on(rounds) fails Overflow {}
     expect change.make(edit rounds) fails Overflow {}
-    expect change.make_on_plain(edit plain) fails Overflow {}
+    if change.is_plain() { expect change.make_on_plain(edit plain) fails Overflow {} }
   }
 
-  expect plain == rounds[0].route
+  if change.is_plain() { expect plain == rounds[0].route }
   for i, round in rounds {
     expect_same(round, if is_made { after[i] } else { before[i] })
   }
@@ -60,17 +79,41 @@ pub fn Change.try_on(self, rounds: [IndexedRoute]) -> List<Run> fails Overflow {
       [one.route.try_replace(from, to, legs[0], run, legs[stops.size])]
     }
     :shift(from, to, offset) => [one.route.try_shift(from, to, offset)]
+    :reverse(from, to, into, out) => [one.try_reverse(from, to, into, out)]
+    :move(from, to, before, seams) => [one.try_move(from, to, before, seams)]
+    :swap(a, b, c, d, seams) => [one.try_swap(a, b, c, d, seams)]
+    :exchange(a, b, seams, c, d, other_seams) => {
+      (run, other_run) = one.try_exchange(a, b, seams, rounds[1], c, d, other_seams)
+      [run, other_run]
+    }
+    :swap_tails(a, travel, b, other_travel) => {
+      (run, other_run) = one.try_swap_tails(a, travel, rounds[1], b, other_travel)
+      [run, other_run]
+    }
   }
 }
 
 pub fn Change.make(self, edit rounds: [IndexedRoute]) fails Overflow {
-  edit one = rounds[0]
   match self {
-    :insert(at, into, stop, out) => one.insert(at, into, stop, out)
-    :remove(from, to, travel) => one.remove(from, to, travel)
-    :replace(from, to, stops, legs) => one.replace(from, to, stops, legs)
-    :shift(from, to, offset) => one.shift(from, to, offset)
+    :insert(at, into, stop, out) => rounds[0].insert(at, into, stop, out)
+    :remove(from, to, travel) => rounds[0].remove(from, to, travel)
+    :replace(from, to, stops, legs) => rounds[0].replace(from, to, stops, legs)
+    :shift(from, to, offset) => rounds[0].shift(from, to, offset)
+    :reverse(from, to, into, out) => rounds[0].reverse(from, to, into, out)
+    :move(from, to, before, seams) => rounds[0].move(from, to, before, seams)
+    :swap(a, b, c, d, seams) => rounds[0].swap(a, b, c, d, seams)
+    :exchange(a, b, seams, c, d, other_seams) => {
+      rounds[0].exchange(a, b, seams, edit rounds[1], c, d, other_seams)
+    }
+    :swap_tails(a, travel, b, other_travel) => {
+      rounds[0].swap_tails(a, travel, edit rounds[1], b, other_travel)
+    }
   }
+}
+
+// Whether a Route with no index has this call too.
+pub fn Change.is_plain(self) -> Bool {
+  self is :insert(..) | :remove(..) | :replace(..) | :shift(..)
 }
 
 pub fn Change.make_on_plain(self, edit route: Route) fails Overflow {
@@ -79,6 +122,7 @@ pub fn Change.make_on_plain(self, edit route: Route) fails Overflow {
     :remove(from, to, travel) => route.remove(from, to, travel)
     :replace(from, to, stops, legs) => route.replace(from, to, stops, legs)
     :shift(from, to, offset) => route.shift(from, to, offset)
+    else => panic("only an indexed route can be rearranged")
   }
 }
 
@@ -90,6 +134,32 @@ pub fn Change.on_models(self, models: [ModelRoute]) -> List<ModelRoute?> {
     :remove(from, to, travel) => [one.replaced(from, to, [], [travel])]
     :replace(from, to, stops, legs) => [one.replaced(from, to, stops, legs)]
     :shift(from, to, offset) => [one.shifted(from, to, offset)]
+    :reverse(from, to, into, out) => {
+      var pieces = cut(one, [from, to])
+      pieces[1] = pieces[1].backwards()
+      [put_together(pieces, [into, out])]
+    }
+    :move(from, to, before, seams) => {
+      var pieces = cut(one, [from, to, before].sorted())
+      moved = pieces.remove(if before < from { 2 } else { 1 })
+      pieces.insert(if before < from { 1 } else { 2 }, moved)
+      [put_together(pieces, seams)]
+    }
+    :swap(a, b, c, d, seams) => {
+      var pieces = cut(one, [a, b, c, d].sorted())
+      pieces.swap(1, 3)
+      [put_together(pieces, seams)]
+    }
+    :exchange(a, b, seams, c, d, other_seams) => {
+      var first = cut(one, [a, b]), second = cut(models[1], [c, d])
+      swap(edit first[1], edit second[1])
+      [put_together(first, seams), put_together(second, other_seams)]
+    }
+    :swap_tails(a, travel, b, other_travel) => {
+      var first = cut(one, [a]), second = cut(models[1], [b])
+      swap(edit first[1], edit second[1])
+      [put_together(first, [travel]), put_together(second, [other_travel])]
+    }
   }
 }
 

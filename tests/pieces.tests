@@ -1,7 +1,7 @@
 // A slow model of rearranging: routes are cut into pieces, which are put together in a new order.
 
-import time_windows { Run, Span, Stop }
-import ./route_model { ModelRoute, ModelRun }
+import time_windows { Span, Stop }
+import ./route_model { ModelRoute }
 
 pub data Piece { stops: List<Stop>, legs: List<Span> }
 
@@ -19,11 +19,9 @@ pub fn cut(model: ModelRoute, positions: [Int]) -> List<Piece> {
 
 pub fn Piece.backwards(self) -> Piece { Piece { stops: @stops.reversed(), legs: @legs.reversed() } }
 
-pub fn seam_count(pieces: [Piece]) -> Size { pieces.count(piece => not piece.stops.is_empty()) - 1 }
-
 // Uses each of `seams` once. It's none if the route is too large.
 pub fn put_together(pieces: [Piece], seams: [Span]) -> ModelRoute? {
-  expect seams.size == seam_count(pieces)
+  expect seams.size == pieces.count(piece => not piece.stops.is_empty()) - 1
 
   var stops = List<Stop>(), legs = List<Span>()
   for i, piece in pieces.filter(each_piece => not each_piece.stops.is_empty()) {
@@ -34,5 +32,3 @@ pub fn put_together(pieces: [Piece], seams: [Span]) -> ModelRoute? {
 
   ModelRoute(stops, legs) catch _ { none }
 }
-
-pub fn expect_summary(run: Run, model: ModelRoute) { expect ModelRun(run) == model.endings[0] }
