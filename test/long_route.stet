@@ -1,14 +1,11 @@
 // Prepares a route of a million stops, and tries an insertion and a join at every position. That
 // would take hours if a trial, or reading a summary, replayed the stops.
 
-import time_windows { Route, Span, Stop }
-
-const size = 1_000_000
+import time_windows { Stop }
+import ./million { long_route, size }
 
 fn main() -> u8 {
-  // Each stop is fixed to the minute, and is followed by 5 minutes of travel and 5 of waiting.
-  stops = List.filled_by(size, i => Stop(10, i * 20, i * 20))
-  route = Route(stops, List<Span>.filled(size - 1, 5))
+  route = long_route()
 
   // The new stop uses up the waiting at just one position, and is late at all the others.
   extra = Stop(5, 10_000_012, 10_000_012)

@@ -2,33 +2,11 @@
 // That takes a second or two, and would take hours if a trial replayed the stops outside its
 // stretch, or if the route were prepared again for each stop that's shifted.
 
-import time_windows { IndexedRoute, Route, Run, Span, Stop }
-
-const size = 1_000_000
-
-type Wrong { what: Text }
-
-Wrong is Shown {
-  fn text(self) -> Text { "{@what} is wrong" }
-}
-
-fn check(what: Str, is_right: Bool) {
-  if not is_right { fail Wrong { what } }
-}
-
-// Each stop is fixed to the minute, and is followed by 5 minutes of travel and 5 of waiting. Those
-// in `from..to` are later by `offset`.
-fn long_route(from: Int, to: Int, offset: Int) -> Route {
-  stops = List.filled_by(size, i => {
-    time = i * 20 + if from <= i < to { offset } else { 0 }
-    Stop(10, time, time)
-  })
-
-  Route(stops, List<Span>.filled(size - 1, 5))
-}
+import time_windows { IndexedRoute, Run }
+import ./million { check, long_route, size }
 
 fn main() {
-  original = long_route(0, 0, 0)
+  original = long_route()
   start = Clock.monotonic()
   for from in 0..size - 3 {
     check("a short trial", original.try_shift(from, from + 3, 7).lateness == 2)

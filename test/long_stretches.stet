@@ -2,25 +2,8 @@
 // stretches all along them. That takes a second or two, and would take an hour if readings and
 // trials replayed the stops.
 
-import time_windows { IndexedRoute, Route, Run, Span, Stop }
-
-const size = 1_000_000
-
-type Wrong { what: Text }
-
-Wrong is Shown {
-  fn text(self) -> Text { "{@what} is wrong" }
-}
-
-fn check(what: Str, is_right: Bool) {
-  if not is_right { fail Wrong { what } }
-}
-
-// Each stop is fixed to the minute, and is followed by 5 minutes of travel and 5 of waiting.
-fn long_route(start: Int) -> IndexedRoute {
-  stops = List.filled_by(size, i => Stop(10, start + i * 20, start + i * 20))
-  IndexedRoute(Route(stops, List<Span>.filled(size - 1, 5)))
-}
+import time_windows { IndexedRoute, Run }
+import ./million { check, long_route, size }
 
 // Every leg and seam is 5 and every visit is 10, so the time that isn't waiting is always known.
 fn is_busy_for(run: Run, count: Int) -> Bool { run.duration - run.waiting == count * 15 - 5 }
@@ -52,7 +35,7 @@ fn check_made(what: Str, round: IndexedRoute, tried: Run) {
 
 fn main() {
   // The second route's times don't fit in 32 bits.
-  var one = long_route(0), two = long_route(1 << 40)
+  var one = IndexedRoute(long_route()), two = IndexedRoute(long_route(offset: 1 << 40))
 
   var tried = one.try_reverse(1, size - 1, 5, 5)
   one.reverse(1, size - 1, 5, 5)
