@@ -2,84 +2,73 @@
 
 import time_windows { IndexedRoute, Overflow, Route, Run, Span, Stop }
 import ./dice { Dice }
-import ./rounds { huge }
-
-// The duration, waiting, lateness, and earliest and latest starts, with none for no limit.
-fn reading(run: Run) -> (Int, Int, Int, Int?, Int?) {
-  (
-    run.duration,
-    run.waiting,
-    run.lateness,
-    if run.has_earliest_start() { run.earliest_start } else { none },
-    if run.has_latest_start() { run.latest_start } else { none },
-  )
-}
+import ./rounds { huge, numbers }
 
 test "with no closing time, there's no latest start" {
   visit = Stop(30, opens: 480)
   var route = Route([Stop(0), visit, Stop(0)], [0, 0])
-  expect reading(route.summary()) == (30, 0, 0, 480, none)
+  expect numbers(route.summary()) == (30, 0, 0, 480, none)
   expect route.summary().latest_start == 9223372036854775777
 
-  expect reading(route.try_shift(0, 3, 1440)) == (30, 0, 0, 1920, none)
+  expect numbers(route.try_shift(0, 3, 1440)) == (30, 0, 0, 1920, none)
   route.shift(0, 3, 1440)
-  expect reading(route.summary()) == (30, 0, 0, 1920, none)
+  expect numbers(route.summary()) == (30, 0, 0, 1920, none)
 
-  expect reading(Run(visit)) == (30, 0, 0, 480, none)
+  expect numbers(Run(visit)) == (30, 0, 0, 480, none)
   expect Run(visit).starting_at(9223372036854775807) fails Overflow {}
 }
 
 test "with no opening time, there's no earliest start" {
   route = Route([Stop(0), Stop(30, closes: 600), Stop(0)], [0, 0])
-  expect reading(route.summary()) == (30, 0, 0, none, 600)
+  expect numbers(route.summary()) == (30, 0, 0, none, 600)
 }
 
 test "the limits come and go with the only stop that has a window" {
   var route = Route([Stop(0), Stop(30), Stop(0)], [10, 20])
-  expect reading(route.summary()) == (60, 0, 0, none, none)
+  expect numbers(route.summary()) == (60, 0, 0, none, none)
 
   visit = Stop(15, 540, 600)
-  expect reading(route.try_insert(2, 5, visit, 20)) == (80, 0, 0, 495, 555)
+  expect numbers(route.try_insert(2, 5, visit, 20)) == (80, 0, 0, 495, 555)
   route.insert(2, 5, visit, 20)
-  expect reading(route.summary()) == (80, 0, 0, 495, 555)
+  expect numbers(route.summary()) == (80, 0, 0, 495, 555)
 
-  expect reading(route.try_remove(2, 3, 20)) == (60, 0, 0, none, none)
+  expect numbers(route.try_remove(2, 3, 20)) == (60, 0, 0, none, none)
   route.remove(2, 3, 20)
-  expect reading(route.summary()) == (60, 0, 0, none, none)
+  expect numbers(route.summary()) == (60, 0, 0, none, none)
 }
 
 test "the two limits may come from different stops, feasible or not" {
   (opening, closing) = (Run(Stop(10, opens: 100)), Run(Stop(10, closes: 50)))
-  expect reading(opening.join(5, closing)) == (25, 0, 65, 100, 100)
-  expect reading(closing.join(5, opening)) == (60, 35, 0, 50, 50)
+  expect numbers(opening.join(5, closing)) == (25, 0, 65, 100, 100)
+  expect numbers(closing.join(5, opening)) == (60, 35, 0, 50, 50)
 }
 
 test "a stretch has only the limits of its own stops, in either direction" {
   stops = [Stop(0), Stop(10, opens: 100), Stop(10, closes: 500), Stop(0)]
   round = IndexedRoute(Route(stops, [5, 6, 7]))
-  expect reading(round.route.summary()) == (38, 0, 0, 95, 479)
-  expect reading(round.stretch(0, 2)) == (15, 0, 0, 95, none)
-  expect reading(round.stretch_backwards(0, 2)) == (15, 0, 0, 100, none)
-  expect reading(round.stretch(2, 4)) == (17, 0, 0, none, 500)
-  expect reading(round.stretch_backwards(2, 4)) == (17, 0, 0, none, 493)
+  expect numbers(round.route.summary()) == (38, 0, 0, 95, 479)
+  expect numbers(round.stretch(0, 2)) == (15, 0, 0, 95, none)
+  expect numbers(round.stretch_backwards(0, 2)) == (15, 0, 0, 100, none)
+  expect numbers(round.stretch(2, 4)) == (17, 0, 0, none, 500)
+  expect numbers(round.stretch_backwards(2, 4)) == (17, 0, 0, none, 493)
 }
 
 test "a real limit is still one at the largest sizes that are exact" {
   wide = Run(Stop(0, -huge, huge))
-  expect reading(wide) == (0, 0, 0, -huge, huge)
-  expect reading(Run(Stop(0)).join(huge, wide)) == (huge, 0, 0, -2 * huge, 0)
+  expect numbers(wide) == (0, 0, 0, -huge, huge)
+  expect numbers(Run(Stop(0)).join(huge, wide)) == (huge, 0, 0, -2 * huge, 0)
 }
 
 test "the longest travel that's exact doesn't make a limit" {
-  expect reading(Run(Stop(0)).join(huge, Run(Stop(0)))) == (huge, 0, 0, none, none)
+  expect numbers(Run(Stop(0)).join(huge, Run(Stop(0)))) == (huge, 0, 0, none, none)
 }
 
 test "beyond those sizes, a start is a limit unless it's past 4 × 10^18 on its own side" {
   edge = 4 * huge
-  expect reading(Run(Stop(0, -edge, edge))) == (0, 0, 0, -edge, edge)
-  expect reading(Run(Stop(0, -edge - 1, edge + 1))) == (0, 0, 0, none, none)
-  expect reading(Run(Stop(0, opens: 5 * huge))) == (0, 0, 0, 5 * huge, none)
-  expect reading(Run(Stop(0, closes: -5 * huge))) == (0, 0, 0, none, -5 * huge)
+  expect numbers(Run(Stop(0, -edge, edge))) == (0, 0, 0, -edge, edge)
+  expect numbers(Run(Stop(0, -edge - 1, edge + 1))) == (0, 0, 0, none, none)
+  expect numbers(Run(Stop(0, opens: 5 * huge))) == (0, 0, 0, 5 * huge, none)
+  expect numbers(Run(Stop(0, closes: -5 * huge))) == (0, 0, 0, none, -5 * huge)
   expect Run(Stop(0)).join(6 * huge, Run(Stop(0))).has_latest_start()
 }
 

@@ -30,7 +30,13 @@ pub fn one_way_round() -> IndexedRoute {
   IndexedRoute(Route(stops, [0, 2 * huge, 0]))
 }
 
-// The duration, waiting, lateness, and earliest and latest starts.
-pub fn numbers(run: Run) -> (Int, Int, Int, Int, Int) {
-  (run.duration, run.waiting, run.lateness, run.earliest_start, run.latest_start)
+// The duration, waiting, lateness, and earliest and latest starts, with none for no limit.
+pub fn numbers(run: Run) -> (Int, Int, Int, Int?, Int?) {
+  (
+    run.duration,
+    run.waiting,
+    run.lateness,
+    if run.has_earliest_start() { run.earliest_start } else { none },
+    if run.has_latest_start() { run.latest_start } else { none },
+  )
 }

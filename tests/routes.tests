@@ -59,22 +59,19 @@ test "a trial gives the changed route's summary" (
   }
 }
 
-// A change's numbers are reduced to positions in the route as it is by then.
-type Change =
-  | insert(u8, Visit, Short)
-  | remove(u8, u8, Short)
-  | replace(u8, u8, Visit, Visit, Short)
+// A step's numbers are reduced to positions in the route as it is by then.
+type Step = insert(u8, Visit, Short) | remove(u8, u8, Short) | replace(u8, u8, Visit, Visit, Short)
 
 fn stretch(size: Int, start: u8, length: u8) -> (Int, Int) {
   from = 1 + Int(start) % (size - 1)
   (from, from + Int(length) % (size - from))
 }
 
-test "a changed route is as if newly prepared" (first: Visit, last: Visit, changes: List<Change>) {
+test "a changed route is as if newly prepared" (first: Visit, last: Visit, steps: List<Step>) {
   var visits: List<Visit> = [first, last]
   var route = prepared(visits)
-  for change in changes {
-    match change {
+  for step in steps {
+    match step {
       :insert(start, visit, out) => {
         (at, _) = stretch(visits.size, start, 0)
         route.insert(at, visit.travel, visit.stop(), out)
