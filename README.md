@@ -238,7 +238,7 @@ The proofs rely on the claims of Stet's standard library, and on a few definitio
 These are only tested:
 
 - That those definitions mean what they should. tests/runs.tests compares summaries with a model that tries every start, a tick at a time. tests/within.tests and tests/between.tests compare rearrangements with a model that cuts routes into pieces, and tests/shifts.tests compares shifts with one that works in wider numbers.
-- That a caller's mistake with a stretch panics, in tests/mistakes.tests.
+- That a caller's mistake panics, in tests/mistakes.tests.
 - That a side of a window that's left out is that end of Int's range.
 - What a run says of its limits beyond 10^18, in tests/limits.tests.
 - That a program with `must not panic` and `must terminate` can use the package, in test/strict_importer.sh. test/readme_examples.sh proves this page's examples in such a program, and checks what they print.

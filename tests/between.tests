@@ -19,11 +19,33 @@ test "an exchange with an empty stretch moves stops across" {
   expect numbers(two.route.summary()) == (138, 49, 0, 25, 25)
 }
 
+test "an empty round may give nothing, and take all of another's stops" {
+  (one, two) = both_changed(round("DD", [0]), round_two(), :exchange(1, 1, [5, 9], 1, 4, [3]))
+  expect one == round("DPQRD", [5, 6, 7, 9]) and two == round("DF", [3])
+  expect numbers(one.route.summary()) == (139, 97, 0, 25, 25)
+  expect numbers(two.route.summary()) == (3, 0, 0, 0, 187)
+}
+
 test "a tail takes the last stop with it" {
   (one, two) = both_changed(round_one(), round_two(), :swap_tails(3, 20, 3, 4))
   expect one == round("DABRF", [10, 11, 20, 8]) and two == round("DPQCED", [5, 6, 4, 13, 14])
   expect numbers(one.route.summary()) == (133, 59, 0, 30, 30)
   expect numbers(two.route.summary()) == (129, 57, 0, 25, 25)
+}
+
+test "a tail may be just the last stop" {
+  (one, two) = both_changed(round_one(), round_two(), :swap_tails(5, 60, 4, 20))
+  expect one == round("DABCEF", [10, 11, 12, 13, 60]) and two == round("DPQRD", [5, 6, 7, 20])
+  expect numbers(one.route.summary()) == (222, 76, 62, 30, 30)
+  expect numbers(two.route.summary()) == (150, 97, 0, 25, 25)
+}
+
+test "a tail takes its limits with it" {
+  (opening, closing) = (round("XOX", [10, 20]), round("XKX", [5, 15]))
+  (one, two) = both_changed(opening, closing, :swap_tails(2, 25, 1, 0))
+  expect one == round("XOKX", [10, 25, 15]) and two == round("XX", [0])
+  expect numbers(one.route.summary()) == (110, 0, 0, 470, 535)
+  expect numbers(two.route.summary()) == (0, 0, 0, none, none)
 }
 
 test "a trial that's given the same route twice answers for two copies" {

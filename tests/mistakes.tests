@@ -1,9 +1,8 @@
-// A caller's mistake in reading, shifting or rearranging a stretch panics, and never gives an
-// answer.
+// A caller's mistake in preparing, reading or changing a route panics, and never gives an answer.
 
 import sim
 import tasks
-import time_windows { IndexedRoute, InvalidStop, Overflow, Span }
+import time_windows { IndexedRoute, InvalidStop, Overflow, Route, Span, Stop }
 import ./changes { Change }
 import ./rounds { round_one, round_two }
 
@@ -12,23 +11,59 @@ fn expect_panic(call: concurrent fn() fails Overflow | InvalidStop) {
   expect tasks.isolated(f: call) fails tasks.StopReport { .. }
 }
 
-// Expects each way of calling it to panic, on round one, and on round two if it needs another.
+type Call = trial | indexed_change | plain_change
+
+// Expects each call that the change has to panic.
 fn expect_mistake(change: Change) {
-  call = each(0..if change.is_plain() { 3 } else { 2 })
+  call = if change.is_plain() { each(Call.all) } else { each(Call.trial, :indexed_change) }
+  expect_call_panics(call, change)
+}
+
+// The change is to round one, and to round two if it needs another.
+fn expect_call_panics(call: Call, change: Change) {
   expect_panic(() => {
     var rounds: List<IndexedRoute> = [round_one(), round_two()]
     var route = round_one().route
     match call {
-      0 => _ = change.try_on(rounds)
-      1 => change.make(edit rounds)
-      else => change.make_on_plain(edit route)
+      :trial => _ = change.try_on(rounds)
+      :indexed_change => change.make(edit rounds)
+      :plain_change => change.make_on_plain(edit route)
     }
   })
 }
 
 fn seams(count: Size) -> List<Span> { List<Span>.filled(count, 1) }
 
+test "preparing a route with too few legs, or too many" {
+  count = each(1, 3)
+  expect_panic(() => { _ = Route([Stop(0), Stop(0), Stop(0)], seams(count)) })
+}
+
 // Round one has six stops, and round two has five.
+test "reading a beginning or an ending that's empty" {
+  if each(true, false) {
+    expect_panic(() => { _ = round_one().route.beginning(0) })
+  } else {
+    expect_panic(() => { _ = round_one().route.ending(6) })
+  }
+}
+
+test "inserting outside the route's ends, or with a negative travel time" {
+  (at, travel_in, travel_out) = each((0, 1, 1), (6, 1, 1), (2, -1, 1), (2, 1, -1))
+  expect_mistake(:insert(at, travel_in, Stop(0), travel_out))
+}
+
+test "removing an end of the route, or with a negative travel time" {
+  (from, to, travel) = each((0, 1, 1), (5, 6, 1), (2, 3, -1))
+  expect_mistake(:remove(from, to, travel))
+}
+
+// A trial of a replacement takes no list of legs, so only the change can be given this mistake.
+test "putting in a stop with too few legs, or too many" {
+  change = Change.replace(2, 3, [Stop(0)], seams(each(1, 3)))
+  expect_call_panics(each(Call.indexed_change, :plain_change), change)
+}
+
 test "reading a stretch that's empty or out of range" {
   (from, to) = each((2, 2), (3, 2), (-1, 2), (2, 7))
   if each(true, false) {

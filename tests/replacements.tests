@@ -2,9 +2,24 @@
 // 32 or 64 bits.
 
 import time_windows { IndexedRoute, Route, Run, Span, Stop }
-import ./changes { Change, compare, indexed }
+import ./changes { Change, changed, compare, indexed }
 import ./dice { Dice, Mix }
+import ./rounds { named, numbers, round, round_one, round_two }
 import ./route_model { ModelRun }
+
+test "removing no stops changes just one leg" {
+  one = changed(round_one(), :remove(2, 2, 70))
+  expect one == round("DABCED", [10, 70, 12, 13, 14])
+  expect numbers(one.route.summary()) == (196, 37, 52, 10, 10)
+  expect numbers(one.stretch(1, 3)) == (90, 0, 0, 20, 40)
+  expect numbers(one.stretch_backwards(1, 3)) == (90, 0, 140, 100, 100)
+}
+
+test "replacing no stops inserts the new ones" {
+  two = changed(round_two(), :replace(2, 2, [named('A'), named('C')], [9, 15, 4]))
+  expect two == round("DPACQRF", [5, 9, 15, 4, 7, 8])
+  expect numbers(two.route.summary()) == (142, 59, 0, 21, 21)
+}
 
 // The simplest call that puts `stops` in place of `from..to`.
 fn replacement(from: Int, to: Int, stops: [Stop], legs: [Span]) -> Change {
@@ -43,8 +58,15 @@ test "generated routes change as the model's do" (seed: u32, size: u8) {
 }
 
 test "a total may outgrow 32 bits just as a window absorbs a change" {
-  compare_changes(:paced, 2, 71, 6)
+  // The second stop finishes at 100 however late it is, and the last is already very late.
+  top32 = (1 << 31) - 1
+  stops = [Stop(0, 0, 0), Stop(0, 100, 100), Stop(0, 200 - top32, 200 - top32)]
+  late = changed(IndexedRoute(Route(stops, [0, 0])), :remove(1, 1, 300))
+  expect late.route.summary().lateness == top32 + 100
 }
+
+// This seed was picked for the case above, though it doesn't make `follow_first` give up.
+test "one chosen route changes as the model's does" { compare_changes(:paced, 2, 71, 6) }
 
 test "short routes change as the model's do" {
   set_time_limit(120s)

@@ -2,7 +2,7 @@
 
 import time_windows { IndexedRoute, Route, Run, Span, Stop }
 
-table named(letter: Char) -> Stop {
+pub table named(letter: Char) -> Stop {
   'D'  => Stop(0, 0, 300)
   'A'  => Stop(10, 20, 40)
   'B'  => Stop(10, 100, 120)
@@ -12,6 +12,9 @@ table named(letter: Char) -> Stop {
   'Q'  => Stop(5, 60, 90)
   'R'  => Stop(5, 150, 180)
   'F'  => Stop(0, 0, 190)
+  'X'  => Stop(0)
+  'O'  => Stop(30, opens: 480)
+  'K'  => Stop(30, closes: 600)
   else => panic("no stop has that name")
 }
 

@@ -3,7 +3,7 @@
 import time_windows { IndexedRoute, Route, Stop }
 import ./changes { changed, compare, expect_refused, indexed }
 import ./dice { Dice, Mix }
-import ./rounds { huge, numbers, round_one }
+import ./rounds { huge, named, numbers, round_one }
 
 const bottom = Int.min_value()
 const top = Int.max_value()
@@ -83,6 +83,16 @@ test "a side of a window that has no limit still has none" {
 test "a limit can't leave Int's range, or land where it would mean no limit" {
   route = Route([Stop(0, -9, 9), Stop(0, bottom + 5, top - 5)], [0])
   expect_refused([IndexedRoute(route)], :shift(0, 2, each(5, 6, top, -5, -6, bottom)))
+}
+
+test "a closing time is a limit unless it's the very top of Int's range" {
+  limited = Route([named('D'), Stop(0, 0, top - 1)], [10])
+  expect_refused([IndexedRoute(limited)], :shift(0, 2, 1440))
+  expect numbers(shifted(limited, 0, 2, -1440).summary()) == (10, 0, 0, -1440, -1140)
+
+  unlimited = shifted(Route([named('D'), Stop(0, 0, top)], [10]), 0, 2, 1440)
+  expect numbers(unlimited.summary()) == (10, 0, 0, 1440, 1740)
+  expect unlimited.stops[1] == Stop(0, opens: 1440)
 }
 
 test "a limit can go as far as a stop can hold it, and back" {

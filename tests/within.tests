@@ -32,6 +32,12 @@ test "a reversed stretch keeps its legs, in the opposite order" {
   expect numbers(one.route.summary()) == (182, 70, 83, 30, 30)
 }
 
+test "reversing one stop changes just the legs on either side of it" {
+  one = changed(round_one(), :reverse(3, 4, 2, 3))
+  expect one == round("DABCED", [10, 11, 2, 3, 14])
+  expect numbers(one.route.summary()) == (166, 86, 42, 30, 30)
+}
+
 test "a reversal that's too large is refused, and leaves the route as it was" {
   expect_refused([one_way_round()], :reverse(1, 3, 0, 0))
 }
