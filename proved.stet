@@ -1,16 +1,19 @@
 // The laws that the package promises, stated about its real functions. This file is only here for
 // its proofs, and the package's users can't import it.
 
-import ./src/exact { summary_of, summary_predicts_replay, summary_splits }
+import ./src/definitions/exact { summary_of }
+import ./src/definitions/limits { is_moderate, moderate }
+import ./src/definitions/replay {
+  is_timetable, meets_every_window, replay, time_taken, time_to_win_back,
+}
+import ./src/definitions/shifted { shifted }
 import ./src/indexed { IndexedRoute, stops_and_legs_decide_the_index }
-import ./src/limits { is_moderate, moderate, range_follows_the_windows }
-import ./src/replay {
-  is_timetable, meets_every_window, replay, replay_follows_the_clock, replay_wins_back_least,
-  time_taken, time_to_win_back,
+import ./src/lemmas {
+  range_follows_the_windows, replay_follows_the_clock, replay_wins_back_least,
+  summary_predicts_replay, summary_splits,
 }
 import ./src/route { Route, replacement_splits, stops_and_legs_decide_the_rest }
 import ./src/run { Run }
-import ./src/shifted { shifted }
 import ./src/stop { Span, Stop }
 
 // Three runs join to the same summary in either grouping. If one grouping overflows, so does the

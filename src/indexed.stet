@@ -1,14 +1,13 @@
 // A route whose stretches are prepared too, so that any of them can be read, and a rearrangement
 // can be tried, in logarithmic time.
 
-import ./exact { summary_of }
-import ./piece { Piece, any_part_fits, summaries_join }
-import ./rearranged {
-  exchanged, middle_is_replaced, moved, reversed, swap_splits, swapped, with_tail,
-}
+import ./definitions/exact { summary_of }
+import ./definitions/piece { whole }
+import ./definitions/rearranged { exchanged, moved, reversed, swapped, with_tail }
+import ./definitions/shifted { shift_fits, shifted }
+import ./lemmas { any_part_fits, middle_is_replaced, summaries_join, swap_splits }
 import ./route { Route, stops_and_legs_decide_the_rest }
 import ./run { Overflow, Run }
-import ./shifted { shift_fits, shifted }
 import ./stop { Span, Stop }
 import ./stretches { Stretches, earlier_blocks_stay_right, right_stretches_are_equal }
 
@@ -453,10 +452,6 @@ fn prepare_with_tail(route: Route, from: Int, travel: Span, giver: Route, giver_
     route.legs[..from - 1] + [travel] + giver.legs[giver_from..],
   )
 }
-
-// The claims are written in terms of these definitions, which are never compiled.
-
-pub spec fn whole(route: Route) -> Piece { Piece { stops: route.stops, legs: route.legs } }
 
 pub proof fn stops_and_legs_decide_the_index(a: IndexedRoute, b: IndexedRoute) {
   require a.route.stops == b.route.stops, a.route.legs == b.route.legs

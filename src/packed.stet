@@ -3,7 +3,7 @@
 //
 // Each function here gives up if a number is too large for it, and its caller then uses Runs.
 
-import ./exact { Summary }
+import ./definitions/exact { Summary }
 import ./run { Run }
 import ./side { Side }
 import ./stop { Span, Stop }

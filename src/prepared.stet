@@ -1,6 +1,6 @@
 // The summaries on one side of a route: all of its beginnings, or all of its endings.
 
-import ./exact { Summary, summary_of, summary_of_stop }
+import ./definitions/exact { Summary, summary_of, summary_of_stop }
 import ./lists { move_tail }
 import ./packed { Packed, are_reusable, can_pack, pack }
 import ./run { Overflow, Run }

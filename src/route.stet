@@ -1,12 +1,13 @@
 // A sequence of stops with every beginning and ending summarized ahead of time, so that a change
 // can be tried in constant time.
 
-import ./exact { summary_of, summary_splits }
+import ./definitions/exact { summary_of }
+import ./definitions/shifted { can_shift, shift_fits, shifted, shifted_stop }
+import ./lemmas { summary_splits }
 import ./lists { splice }
 import ./packed { join_through }
 import ./prepared { Prepared, complete_sides_are_equal, complete_summaries_are_right }
 import ./run { Overflow, Run }
-import ./shifted { can_shift, shift_fits, shifted, shifted_stop }
 import ./side { Side, part_fits_if_whole_does, summary_follows }
 import ./stop { Span, Stop }
 

@@ -1,8 +1,9 @@
 // The summary of a sequence of stops, and the join of two such summaries. This is the time window
 // concatenation of Vidal, Crainic, Gendreau and Prins (2013), who call lateness "time warp".
 
-import ./exact { Summary, summary_of, summary_of_stop, summary_splits }
-import ./replay { Trip }
+import ./definitions/exact { Summary, summary_of, summary_of_stop }
+import ./definitions/replay { Trip }
+import ./lemmas { summary_splits }
 import ./stop { Span, Stop }
 
 // A range of starts that reaches past this, or below its negative, has no limit on that side. Joins

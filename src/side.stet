@@ -1,7 +1,8 @@
 // A route is summarized from both of its ends. On each side, summary 0 has just the stop at that
 // end, and each of the others has one more stop. So a change leaves the ones before it in place.
 
-import ./exact { Summary, summary_of, summary_of_stop, summary_splits }
+import ./definitions/exact { Summary, summary_of, summary_of_stop }
+import ./lemmas { summary_splits }
 import ./run { Overflow, Run }
 import ./stop { Span, Stop }
 

@@ -4,8 +4,9 @@
 // two and itself. Otherwise it's just that stop. So the sizes go 1, 1, 3, 1, 1, 3, 7, 1 and so on,
 // like the jumps in Myers's random-access stack (1983).
 
-import ./exact { Summary }
-import ./piece { Piece, summaries_join }
+import ./definitions/exact { Summary }
+import ./definitions/piece { Piece }
+import ./lemmas { summaries_join }
 import ./run { Overflow, Run }
 import ./stop { Span, Stop }
 

@@ -1,7 +1,7 @@
 // What a shift does to the stops, in numbers that have no limits. None of this is compiled.
 
+import ../stop { Span, Stop }
 import ./exact { summary_of }
-import ./stop { Span, Stop }
 
 // Whether a Stop can hold the shifted window. Each side that has a limit must still have one.
 pub spec fn can_shift(stop: Stop, offset: Int) -> Bool {

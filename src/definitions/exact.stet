@@ -1,8 +1,8 @@
 // Summaries in unlimited numbers, which link the code to the replay. The code claims to compute
-// these, and the lemmas here show that they predict the replay. None of this is compiled.
+// these, and `summary_predicts_replay` shows that they predict it. None of this is compiled.
 
-import ./replay { Trip, replay }
-import ./stop { Span, Stop }
+import ../stop { Span, Stop }
+import ./replay { Trip }
 
 pub spec data Summary { duration: Int, waiting: Int, lateness: Int, earliest: Int, latest: Int }
 
@@ -52,24 +52,4 @@ pub spec fn summary_of(stops: [Stop], legs: [Span]) -> Summary {
   last = legs.size
   if last == 0 { return summary_of_stop(stops[0]) }
   summary_of(stops[..last], legs[..last - 1]).then(legs[last - 1], summary_of_stop(stops[last]))
-}
-
-pub proof fn summary_predicts_replay(stops: [Stop], legs: [Span], start: Int) {
-  require stops.size == legs.size + 1
-  claim summary_of(stops, legs).predict(start) == replay(stops, legs, start)
-
-  last = legs.size
-  if last > 0 {
-    summary_predicts_replay(stops[..last], legs[..last - 1], start)
-  }
-}
-
-// The summary of a sequence is the join of its two parts, wherever it's cut.
-pub proof fn summary_splits(stops: [Stop], legs: [Span], cut: Int) {
-  require stops.size == legs.size + 1, 0 <= cut < legs.size
-  claim summary_of(stops, legs) == summary_of(stops[..cut + 1], legs[..cut])
-    .then(legs[cut], summary_of(stops[cut + 1..], legs[cut + 1..]))
-
-  last = legs.size
-  if cut < last - 1 { summary_splits(stops[..last], legs[..last - 1], cut) }
 }

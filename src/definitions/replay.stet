@@ -3,7 +3,7 @@
 //
 // Here and elsewhere, `legs[i]` is the travel time from `stops[i]` to the next stop.
 
-import ./stop { Span, Stop }
+import ../stop { Span, Stop }
 
 pub spec data Trip { duration: Int, waiting: Int, lateness: Int, finish: Int }
 
@@ -72,36 +72,4 @@ pub spec fn time_to_win_back(stops: [Stop], legs: [Span], timetable: [Int]) -> I
 pub spec fn is_timetable(stops: [Stop], timetable: [Int]) -> Bool {
   timetable.size == stops.size
     and every at, stop in stops { stop.opens <= timetable[at] <= stop.closes }
-}
-
-// A replay has no lateness exactly when a real clock meets every window, and then the two agree.
-pub proof fn replay_follows_the_clock(stops: [Stop], legs: [Span], start: Int) {
-  require stops.size == legs.size + 1
-
-  spec trip = replay(stops, legs, start)
-
-  claim trip.lateness >= 0 and trip.finish == start + trip.duration - trip.lateness
-  claim (trip.lateness == 0) == meets_every_window(stops, legs, start)
-  claim if trip.lateness == 0 { trip.duration == time_taken(stops, legs, start) }
-
-  last = legs.size
-  if last > 0 {
-    replay_follows_the_clock(stops[..last], legs[..last - 1], start)
-  }
-}
-
-// The replay wins back no more than a timetable does, even counting what it would take to catch up
-// with that timetable at the last stop.
-pub proof fn replay_wins_back_least(stops: [Stop], legs: [Span], timetable: [Int]) {
-  require stops.size == legs.size + 1, is_timetable(stops, timetable)
-
-  spec last = legs.size
-  spec trip = replay(stops, legs, timetable[0])
-
-  claim trip.lateness + max(trip.finish - stops[last].duration - timetable[last], 0)
-    <= time_to_win_back(stops, legs, timetable)
-
-  if last > 0 {
-    replay_wins_back_least(stops[..last], legs[..last - 1], timetable[..last])
-  }
 }
