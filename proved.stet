@@ -1,18 +1,20 @@
 // The laws that the package promises, stated about its real functions. This file is only here for
 // its proofs, and the package's users can't import it.
 
+import ./src/definitions/changes { replaced }
 import ./src/definitions/exact { summary_of }
 import ./src/definitions/limits { is_moderate, moderate }
+import ./src/definitions/piece { Piece, whole }
 import ./src/definitions/replay {
   is_timetable, meets_every_window, replay, time_taken, time_to_win_back,
 }
 import ./src/definitions/shifted { shifted }
 import ./src/indexed { IndexedRoute, stops_and_legs_decide_the_index }
 import ./src/lemmas {
-  range_follows_the_windows, replay_follows_the_clock, replay_wins_back_least,
+  middle_is_replaced, range_follows_the_windows, replay_follows_the_clock, replay_wins_back_least,
   summary_predicts_replay, summary_splits,
 }
-import ./src/route { Route, replacement_splits, stops_and_legs_decide_the_rest }
+import ./src/route { Route, stops_and_legs_decide_the_rest }
 import ./src/run { Run }
 import ./src/stop { Span, Stop }
 
@@ -173,22 +175,21 @@ pub proof fn replacement_is_summarized(
   to: Int,
   travel_in: Span,
   run: Run,
-  stops: [Stop],
-  legs: [Span],
+  middle: Piece,
   travel_out: Span,
 ) {
-  require 1 <= from <= to < route.stops.size, run.summarizes(stops, legs)
+  require 1 <= from <= to < route.stops.size, run.summarizes(middle.stops, middle.legs)
 
-  spec new_stops = route.stops_with(from, to, stops)
-  spec new_legs = route.legs_with(from, to, [travel_in] + legs + [travel_out])
+  spec legs = [travel_in] + middle.legs + [travel_out]
+  spec changed = replaced(whole(route), from, to, middle.stops, legs)
 
-  claim if route.try_replace(from, to, travel_in, run, travel_out) returns changed {
-    changed.summarizes(new_stops, new_legs)
+  claim if route.try_replace(from, to, travel_in, run, travel_out) returns tried {
+    tried.summarizes(changed.stops, changed.legs)
   } else {
-    not summary_of(new_stops, new_legs).fits()
+    not changed.summary().fits()
   }
 
-  replacement_splits(route, from, to, travel_in, stops, legs, travel_out)
+  middle_is_replaced(whole(route), from, to, travel_in, middle, travel_out)
 }
 
 // Two routes are equal exactly when their stops and legs are, whatever changes led to them.
@@ -236,7 +237,14 @@ pub fn replacement_is_as_tried(
   claim result
 
   (travel_in, between, travel_out) = (legs[0], legs[1..stops.size], legs[stops.size])
-  proof replacement_splits(route, from, to, travel_in, stops, between, travel_out)
+  proof middle_is_replaced(
+    whole(route),
+    from,
+    to,
+    travel_in,
+    Piece { stops, legs: between },
+    travel_out,
+  )
 
   tried: Run? = {
     run = Run.of_stops(stops, between)
@@ -549,7 +557,7 @@ pub fn shift_is_undone(take route: Route, from: Int, to: Int, offset: Int, back:
 
   before = copy route
   route.shift(from, to, offset) catch _ { return route == before }
-  prove shifted(route.stops, from, to, back) == before.stops
+  prove shifted(whole(route), from, to, back) == whole(before)
   route.shift(from, to, back) catch _ { return false }
   proof stops_and_legs_decide_the_rest(route, before)
   route == before

@@ -1,9 +1,8 @@
 // A route whose stretches are prepared too, so that any of them can be read, and a rearrangement
 // can be tried, in logarithmic time.
 
-import ./definitions/exact { summary_of }
+import ./definitions/changes { exchanged, moved, replaced, reversed, swapped, with_tail }
 import ./definitions/piece { whole }
-import ./definitions/rearranged { exchanged, moved, reversed, swapped, with_tail }
 import ./definitions/shifted { shift_fits, shifted }
 import ./lemmas { any_part_fits, middle_is_replaced, summaries_join, swap_splits }
 import ./route { Route, stops_and_legs_decide_the_rest }
@@ -70,11 +69,10 @@ pub fn IndexedRoute.stretch_backwards(self, from: Int, to: Int) -> Run fails Ove
 pub fn IndexedRoute.insert(edit self, at: Int, travel_in: Span, stop: Stop, travel_out: Span)
     fails Overflow {
   require 1 <= at < @size()
-  spec stops = (old @route).stops_with(at, at, [stop])
-  spec legs = (old @route).legs_with(at, at, [travel_in, travel_out])
+  spec changed = replaced(whole(old @route), at, at, [stop], [travel_in, travel_out])
 
-  claim fails == not summary_of(stops, legs).fits()
-  claim if succeeds { @route.stops == stops and @route.legs == legs } else { self == old self }
+  claim fails == not changed.summary().fits()
+  claim if succeeds { whole(@route) == changed } else { self == old self }
 
   @replace(at, at, [stop], [travel_in, travel_out])
 }
@@ -82,11 +80,10 @@ pub fn IndexedRoute.insert(edit self, at: Int, travel_in: Span, stop: Stop, trav
 // Makes the change that `route.try_remove` describes.
 pub fn IndexedRoute.remove(edit self, from: Int, to: Int, travel: Span) fails Overflow {
   require 1 <= from <= to < @size()
-  spec stops = (old @route).stops_with(from, to, [])
-  spec legs = (old @route).legs_with(from, to, [travel])
+  spec changed = replaced(whole(old @route), from, to, [], [travel])
 
-  claim fails == not summary_of(stops, legs).fits()
-  claim if succeeds { @route.stops == stops and @route.legs == legs } else { self == old self }
+  claim fails == not changed.summary().fits()
+  claim if succeeds { whole(@route) == changed } else { self == old self }
 
   @replace(from, to, [], [travel])
 }
@@ -95,15 +92,10 @@ pub fn IndexedRoute.remove(edit self, from: Int, to: Int, travel: Span) fails Ov
 pub fn IndexedRoute.replace(edit self, from: Int, to: Int, stops: [Stop], legs: [Span])
     fails Overflow {
   require 1 <= from <= to < @size(), legs.size == stops.size + 1
-  spec new_stops = (old @route).stops_with(from, to, stops)
-  spec new_legs = (old @route).legs_with(from, to, legs)
+  spec changed = replaced(whole(old @route), from, to, stops, legs)
 
-  claim fails == not summary_of(new_stops, new_legs).fits()
-  claim if succeeds {
-    @route.stops == new_stops and @route.legs == new_legs
-  } else {
-    self == old self
-  }
+  claim fails == not changed.summary().fits()
+  claim if succeeds { whole(@route) == changed } else { self == old self }
 
   @route.replace(from, to, stops, legs)
 
@@ -119,11 +111,10 @@ pub fn IndexedRoute.replace(edit self, from: Int, to: Int, stops: [Stop], legs: 
 // Makes the change that `route.try_shift` describes. If it fails, nothing changes.
 pub fn IndexedRoute.shift(edit self, from: Int, to: Int, offset: Int) fails Overflow {
   require 0 <= from < to <= @size()
-  spec stops = shifted(old @route.stops, from, to, offset)
-  spec legs = old @route.legs
+  spec changed = shifted(whole(old @route), from, to, offset)
 
-  claim succeeds == shift_fits(old @route.stops, legs, from, to, offset)
-  claim if succeeds { @route.stops == stops and @route.legs == legs } else { self == old self }
+  claim succeeds == shift_fits(whole(old @route), from, to, offset)
+  claim if succeeds { whole(@route) == changed } else { self == old self }
 
   @route.shift(from, to, offset)
 

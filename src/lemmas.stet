@@ -1,10 +1,10 @@
 // Facts about the definitions, which the proofs of the code and of the laws share. These are all
 // proved, so a reader needn't trust them. None of this is compiled.
 
+import ./definitions/changes { swapped }
 import ./definitions/exact { summary_of }
 import ./definitions/limits { is_moderate, moderate }
 import ./definitions/piece { Piece }
-import ./definitions/rearranged { swapped }
 import ./definitions/replay {
   is_timetable, meets_every_window, replay, time_taken, time_to_win_back,
 }
@@ -38,13 +38,13 @@ pub proof fn summaries_join(first: Piece, travel: Span, next: Piece) {
 }
 
 // Totals only grow as stops are added.
-pub proof fn any_part_fits(whole: Piece, from: Int, to: Int) {
-  require 0 <= from < to <= whole.stops.size, whole.summary().fits()
-  claim whole.part(from, to).summary().fits()
+pub proof fn any_part_fits(route: Piece, from: Int, to: Int) {
+  require 0 <= from < to <= route.stops.size
+  claim if route.summary().fits() { route.part(from, to).summary().fits() }
 
-  if to < whole.stops.size { summary_splits(whole.stops, whole.legs, to - 1) }
+  if to < route.stops.size { summary_splits(route.stops, route.legs, to - 1) }
   if from > 0 {
-    summary_splits(whole.stops[..to], whole.legs[..to - 1], from - 1)
+    summary_splits(route.stops[..to], route.legs[..to - 1], from - 1)
   }
 }
 

@@ -1,10 +1,12 @@
 // The summaries on one side of a route: all of its beginnings, or all of its endings.
 
 import ./definitions/exact { Summary, summary_of, summary_of_stop }
+import ./definitions/piece { Piece }
+import ./lemmas { any_part_fits }
 import ./lists { move_tail }
 import ./packed { Packed, are_reusable, can_pack, pack }
 import ./run { Overflow, Run }
-import ./side { Side, part_fits_if_whole_does, summary_follows }
+import ./side { Side, summary_follows }
 import ./stop { Span, Stop }
 
 // The packed loop is given room for this many missing summaries at a time. It may give up at any
@@ -118,7 +120,8 @@ inline fn Prepared.complete_side(edit self, side: Side, stops: [Stop], legs: [Sp
     proof {
       linked_summaries_are_right(self, side, stops, legs, @size() - 1)
       summary_follows(side, stops, legs, @size())
-      part_fits_if_whole_does(side, stops, legs, @size())
+      (from, to) = side.range(stops.size, @size())
+      any_part_fits(Piece { stops, legs }, from, to)
     }
 
     (leg, stop) = side.step(stops, legs, @size())

@@ -1,14 +1,18 @@
 // A sequence of stops with every beginning and ending summarized ahead of time, so that a change
 // can be tried in constant time.
 
+part definitions/for_importers
+
+import ./definitions/changes { replaced }
 import ./definitions/exact { summary_of }
+import ./definitions/piece { Piece, whole }
 import ./definitions/shifted { can_shift, shift_fits, shifted, shifted_stop }
-import ./lemmas { summary_splits }
+import ./lemmas { any_part_fits, middle_is_replaced, summary_splits }
 import ./lists { splice }
 import ./packed { join_through }
 import ./prepared { Prepared, complete_sides_are_equal, complete_summaries_are_right }
 import ./run { Overflow, Run }
-import ./side { Side, part_fits_if_whole_does, summary_follows }
+import ./side { summary_follows }
 import ./stop { Span, Stop }
 
 // Stops are added and removed between the first stop and the last, which are usually the depot, or
@@ -84,14 +88,20 @@ pub inline fn Route.ending(self, from: Int) -> Run {
 pub inline fn Route.try_insert(self, at: Int, travel_in: Span, stop: Stop, travel_out: Span) -> Run
     fails Overflow {
   require 1 <= at < @stops.size
-  spec stops = @stops_with(at, at, [stop])
-  spec legs = @legs_with(at, at, [travel_in, travel_out])
+  spec changed = replaced(whole(self), at, at, [stop], [travel_in, travel_out])
 
-  claim fails == not summary_of(stops, legs).fits()
-  claim if succeeds { result.summarizes(stops, legs) }
+  claim fails == not changed.summary().fits()
+  claim if succeeds { result.exact() == changed.summary() }
   claim never allocates
 
-  proof replacement_splits(self, at, at, travel_in, [stop], [], travel_out)
+  proof middle_is_replaced(
+    whole(self),
+    at,
+    at,
+    travel_in,
+    Piece { stops: [stop], legs: [] },
+    travel_out,
+  )
   @try_replace(at, at, travel_in, Run(stop), travel_out)
 }
 
@@ -106,9 +116,11 @@ pub inline fn Route.try_replace(
   travel_out: Span,
 ) -> Run fails Overflow {
   require 1 <= from <= to < @stops.size
-  spec joined = summary_of(@stops[..from], @legs[..from - 1])
+  spec joined = whole(self)
+    .part(0, from)
+    .summary()
     .then(travel_in, run.exact())
-    .then(travel_out, summary_of(@stops[to..], @legs[to..]))
+    .then(travel_out, whole(self).tail(to).summary())
 
   claim fails == not joined.fits()
   claim if succeeds { result.exact() == joined }
@@ -141,14 +153,13 @@ fn Route.try_replace_unpacked(
 // the gap.
 pub inline fn Route.try_remove(self, from: Int, to: Int, travel: Span) -> Run fails Overflow {
   require 1 <= from <= to < @stops.size
-  spec stops = @stops_with(from, to, [])
-  spec legs = @legs_with(from, to, [travel])
+  spec changed = replaced(whole(self), from, to, [], [travel])
 
-  claim fails == not summary_of(stops, legs).fits()
-  claim if succeeds { result.summarizes(stops, legs) }
+  claim fails == not changed.summary().fits()
+  claim if succeeds { result.exact() == changed.summary() }
   claim never allocates
 
-  proof summary_splits(stops, legs, from - 1)
+  proof summary_splits(changed.stops, changed.legs, from - 1)
   @try_replace(from, to, travel, Run.empty(), 0)
 }
 
@@ -156,11 +167,10 @@ pub inline fn Route.try_remove(self, from: Int, to: Int, travel: Span) -> Run fa
 pub fn Route.insert(edit self, at: Int, travel_in: Span, stop: Stop, travel_out: Span)
     fails Overflow {
   require 1 <= at < @stops.size
-  spec stops = (old self).stops_with(at, at, [stop])
-  spec legs = (old self).legs_with(at, at, [travel_in, travel_out])
+  spec changed = replaced(whole(old self), at, at, [stop], [travel_in, travel_out])
 
-  claim fails == not summary_of(stops, legs).fits()
-  claim if succeeds { @stops == stops and @legs == legs } else { self == old self }
+  claim fails == not changed.summary().fits()
+  claim if succeeds { whole(self) == changed } else { self == old self }
 
   @replace(at, at, [stop], [travel_in, travel_out])
 }
@@ -168,11 +178,10 @@ pub fn Route.insert(edit self, at: Int, travel_in: Span, stop: Stop, travel_out:
 // Makes the change that `try_remove` describes.
 pub fn Route.remove(edit self, from: Int, to: Int, travel: Span) fails Overflow {
   require 1 <= from <= to < @stops.size
-  spec stops = (old self).stops_with(from, to, [])
-  spec legs = (old self).legs_with(from, to, [travel])
+  spec changed = replaced(whole(old self), from, to, [], [travel])
 
-  claim fails == not summary_of(stops, legs).fits()
-  claim if succeeds { @stops == stops and @legs == legs } else { self == old self }
+  claim fails == not changed.summary().fits()
+  claim if succeeds { whole(self) == changed } else { self == old self }
 
   @replace(from, to, [], [travel])
 }
@@ -181,11 +190,10 @@ pub fn Route.remove(edit self, from: Int, to: Int, travel: Span) fails Overflow 
 // between and out of the new stops. If it fails, nothing changes.
 pub fn Route.replace(edit self, from: Int, to: Int, stops: [Stop], legs: [Span]) fails Overflow {
   require 1 <= from <= to < @stops.size, legs.size == stops.size + 1
-  spec new_stops = (old self).stops_with(from, to, stops)
-  spec new_legs = (old self).legs_with(from, to, legs)
+  spec changed = replaced(whole(old self), from, to, stops, legs)
 
-  claim fails == not summary_of(new_stops, new_legs).fits()
-  claim if succeeds { @stops == new_stops and @legs == new_legs } else { self == old self }
+  claim fails == not changed.summary().fits()
+  claim if succeeds { whole(self) == changed } else { self == old self }
   claim terminates
 
   // This follows from the above, but is short enough for an importer's `must not panic` to use.
@@ -194,14 +202,14 @@ pub fn Route.replace(edit self, from: Int, to: Int, stops: [Stop], legs: [Span])
   // The changed route is summarized first, so that a failure changes nothing.
   var run = @beginning(from)
   for i, stop in stops {
-    invariant run.exact() == Side.beginnings.summary(new_stops, new_legs, from - 1 + i)
+    invariant run.exact() == changed.part(0, from + i).summary()
 
-    proof summary_follows(:beginnings, new_stops, new_legs, from + i)
-    proof part_fits_if_whole_does(:beginnings, new_stops, new_legs, from + i)
+    proof summary_follows(:beginnings, changed.stops, changed.legs, from + i)
+    proof any_part_fits(changed, 0, from + i + 1)
     run = run.join(legs[i], Run(stop))
   }
 
-  proof summary_splits(new_stops, new_legs, from - 1 + stops.size)
+  proof summary_splits(changed.stops, changed.legs, from - 1 + stops.size)
   _ = run.join(legs[stops.size], @ending(to))
 
   kept_endings = @stops.size - to
@@ -218,38 +226,38 @@ pub fn Route.replace(edit self, from: Int, to: Int, stops: [Stop], legs: [Span])
 // or earlier if that's negative. It takes time in proportion to the number of those stops.
 pub fn Route.try_shift(self, from: Int, to: Int, offset: Int) -> Run fails Overflow {
   require 0 <= from < to <= @stops.size
-  spec stops = shifted(@stops, from, to, offset)
+  spec changed = shifted(whole(self), from, to, offset)
 
-  claim succeeds == shift_fits(@stops, @legs, from, to, offset)
-  claim if succeeds { result.summarizes(stops, @legs) }
+  claim succeeds == shift_fits(whole(self), from, to, offset)
+  claim if succeeds { result.exact() == changed.summary() }
   claim never allocates
 
   var run = Run(shift_stop(@stops[from], offset))
   if from > 0 {
-    proof part_fits_if_whole_does(:beginnings, stops, @legs, from)
+    proof any_part_fits(changed, 0, from + 1)
     run = @beginning(from).join(@legs[from - 1], run)
   }
 
   for at in from + 1..to {
-    invariant run.exact() == Side.beginnings.summary(stops, @legs, at - 1)
+    invariant run.exact() == changed.part(0, at).summary()
     invariant every done in from..at { can_shift(@stops[done], offset) }
 
-    proof part_fits_if_whole_does(:beginnings, stops, @legs, at)
+    proof any_part_fits(changed, 0, at + 1)
     run = run.join(@legs[at - 1], Run(shift_stop(@stops[at], offset)))
   }
 
   if to == @stops.size { return run }
-  proof summary_splits(stops, @legs, to - 1)
+  proof summary_splits(changed.stops, changed.legs, to - 1)
   run.join(@legs[to - 1], @ending(to))
 }
 
 // Makes the change that `try_shift` describes. If it fails, nothing changes.
 pub fn Route.shift(edit self, from: Int, to: Int, offset: Int) fails Overflow {
   require 0 <= from < to <= @stops.size
-  spec new_stops = shifted(old @stops, from, to, offset)
+  spec changed = shifted(whole(old self), from, to, offset)
 
-  claim succeeds == shift_fits(old @stops, old @legs, from, to, offset)
-  claim if succeeds { @stops == new_stops and @legs == old @legs } else { self == old self }
+  claim succeeds == shift_fits(whole(old self), from, to, offset)
+  claim if succeeds { whole(self) == changed } else { self == old self }
 
   // As in `replace`, this is short enough for an importer's `must not panic` to use.
   claim @stops.size == (old @stops).size
@@ -259,7 +267,7 @@ pub fn Route.shift(edit self, from: Int, to: Int, offset: Int) fails Overflow {
   for at in from..to {
     invariant every done in from..at { can_shift(@stops[done], offset) }
     invariant every i, stop in stops {
-      stop == if i < at { new_stops[i] } else { @stops[i] }
+      stop == if i < at { changed.stops[i] } else { @stops[i] }
     }
 
     stops[at] = shift_stop(@stops[at], offset)
@@ -273,47 +281,6 @@ inline fn shift_stop(stop: Stop, offset: Int) -> Stop fails Overflow {
   claim if succeeds { result == shifted_stop(stop, offset) }
 
   stop.shifted(offset) else fail Overflow {}
-}
-
-// The claims are written in terms of these definitions, which are never compiled.
-
-// The route's stops, with others in place of `stops[from..to]`.
-pub spec fn Route.stops_with(self, from: Int, to: Int, stops: [Stop]) -> [Stop] {
-  require 1 <= from <= to < @stops.size
-
-  @stops[..from] + stops + @stops[to..]
-}
-
-// The route's legs, with others in place of those that lead into, through and out of
-// `stops[from..to]`.
-pub spec fn Route.legs_with(self, from: Int, to: Int, legs: [Span]) -> [Span] {
-  require 1 <= from <= to < @stops.size
-
-  @legs[..from - 1] + legs + @legs[to..]
-}
-
-pub proof fn replacement_splits(
-  route: Route,
-  from: Int,
-  to: Int,
-  travel_in: Span,
-  stops: [Stop],
-  legs: [Span],
-  travel_out: Span,
-) {
-  require 1 <= from <= to < route.stops.size, stops.size == legs.size + 1
-
-  spec new_stops = route.stops_with(from, to, stops)
-  spec new_legs = route.legs_with(from, to, [travel_in] + legs + [travel_out])
-  spec beginning = summary_of(route.stops[..from], route.legs[..from - 1])
-  spec ending = summary_of(route.stops[to..], route.legs[to..])
-
-  claim summary_of(new_stops, new_legs)
-    == beginning.then(travel_in, summary_of(stops, legs)).then(travel_out, ending)
-
-  cut = from + legs.size
-  summary_splits(new_stops, new_legs, cut)
-  summary_splits(new_stops[..cut + 1], new_legs[..cut], from - 1)
 }
 
 pub proof fn stops_and_legs_decide_the_rest(a: Route, b: Route) {

@@ -1,7 +1,8 @@
 // A route is summarized from both of its ends. On each side, summary 0 has just the stop at that
 // end, and each of the others has one more stop. So a change leaves the ones before it in place.
 
-import ./definitions/exact { Summary, summary_of, summary_of_stop }
+import ./definitions/exact { Summary, summary_of_stop }
+import ./definitions/piece { Piece }
 import ./lemmas { summary_splits }
 import ./run { Overflow, Run }
 import ./stop { Span, Stop }
@@ -52,14 +53,20 @@ pub spec fn Side.index(self, size: Int, number: Int) -> Int {
   }
 }
 
-// What summary `number` has to be: that of the `number + 1` stops that are nearest this side.
+// The stops that summary `number` covers, which are the `number + 1` that are nearest this side.
+pub spec fn Side.range(self, size: Int, number: Int) -> (Int, Int) {
+  match self {
+    :beginnings => (0, number + 1)
+    :endings => (size - 1 - number, size)
+  }
+}
+
+// What summary `number` has to be.
 pub spec fn Side.summary(self, stops: [Stop], legs: [Span], number: Int) -> Summary {
   require stops.size == legs.size + 1, 0 <= number < stops.size
 
-  match self {
-    :beginnings => summary_of(stops[..number + 1], legs[..number])
-    :endings => summary_of(stops[legs.size - number..], legs[legs.size - number..])
-  }
+  (from, to) = @range(stops.size, number)
+  Piece { stops, legs }.part(from, to).summary()
 }
 
 // Summary `number`, worked out from the one before it.
@@ -75,12 +82,4 @@ pub proof fn summary_follows(side: Side, stops: [Stop], legs: [Span], number: In
     == side.next(side.summary(stops, legs, number - 1), stops, legs, number)
 
   summary_splits(stops[legs.size - number..], legs[legs.size - number..], 0)
-}
-
-// Totals only grow as stops are added.
-pub proof fn part_fits_if_whole_does(side: Side, stops: [Stop], legs: [Span], number: Int) {
-  require stops.size == legs.size + 1, 0 <= number < stops.size
-  claim if summary_of(stops, legs).fits() { side.summary(stops, legs, number).fits() }
-
-  if number < legs.size { summary_splits(stops, legs, side.index(legs.size, number)) }
 }

@@ -175,9 +175,9 @@ proof fn stretch_splits(
     :backwards => later.then(legs[cut - 1], earlier)
   }
 
-  whole = Piece { stops, legs }
-  (first, second) = (whole.part(from, cut), whole.part(cut, to))
-  prove whole.part(from, to).backwards()
+  route = Piece { stops, legs }
+  (first, second) = (route.part(from, cut), route.part(cut, to))
+  prove route.part(from, to).backwards()
     == second.backwards().then(legs[cut - 1], first.backwards())
   summaries_join(first, legs[cut - 1], second)
   summaries_join(second.backwards(), legs[cut - 1], first.backwards())

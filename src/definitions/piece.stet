@@ -1,5 +1,5 @@
 // Stops with the legs between them, which can be cut, turned around and put together. The claims
-// about stretches are written in these terms. None of this is compiled.
+// about changes and stretches are written in these terms. None of this is compiled.
 
 import ../route { Route }
 import ../stop { Span, Stop }

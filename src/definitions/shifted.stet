@@ -1,7 +1,7 @@
 // What a shift does to the stops, in numbers that have no limits. None of this is compiled.
 
-import ../stop { Span, Stop }
-import ./exact { summary_of }
+import ../stop { Stop }
+import ./piece { Piece }
 
 // Whether a Stop can hold the shifted window. Each side that has a limit must still have one.
 pub spec fn can_shift(stop: Stop, offset: Int) -> Bool {
@@ -22,16 +22,20 @@ pub spec fn shifted_stop(stop: Stop, offset: Int) -> Stop {
   }
 }
 
-pub spec fn shifted(stops: [Stop], from: Int, to: Int, offset: Int) -> [Stop] {
-  require 0 <= from < to <= stops.size
+pub spec fn shifted(route: Piece, from: Int, to: Int, offset: Int) -> Piece {
+  require 0 <= from < to <= route.stops.size, Int.min_value() <= offset <= Int.max_value()
 
-  stops[..from] + stops[from..to].map(stop => shifted_stop(stop, offset)) + stops[to..]
+  Piece { stops, legs } = route
+  Piece {
+    stops: stops[..from] + stops[from..to].map(stop => shifted_stop(stop, offset)) + stops[to..],
+    legs,
+  }
 }
 
 // Whether the shifted windows fit, and the summary of the changed route does too.
-pub spec fn shift_fits(stops: [Stop], legs: [Span], from: Int, to: Int, offset: Int) -> Bool {
-  require stops.size == legs.size + 1, 0 <= from < to <= stops.size
+pub spec fn shift_fits(route: Piece, from: Int, to: Int, offset: Int) -> Bool {
+  require 0 <= from < to <= route.stops.size, Int.min_value() <= offset <= Int.max_value()
 
-  summary_of(shifted(stops, from, to, offset), legs).fits()
-    and every at in from..to { can_shift(stops[at], offset) }
+  shifted(route, from, to, offset).summary().fits()
+    and every at in from..to { can_shift(route.stops[at], offset) }
 }

@@ -1,8 +1,19 @@
-// What each rearrangement makes of a route's stops and legs. The package's claims rest on these
-// definitions, which are never compiled.
+// What each change, apart from a shift, makes of a route's stops and legs. The package's claims
+// rest on these definitions, which are never compiled.
 
-import ../stop { Span }
+import ../stop { Span, Stop }
 import ./piece { Piece }
+
+// `stops` take the place of the route's `from..to`, and `legs` lead into, between and out of them.
+// An insertion and a removal are replacements too.
+pub spec fn replaced(route: Piece, from: Int, to: Int, stops: [Stop], legs: [Span]) -> Piece {
+  require 1 <= from <= to < route.stops.size, legs.size == stops.size + 1
+
+  Piece {
+    stops: route.stops[..from] + stops + route.stops[to..],
+    legs: route.legs[..from - 1] + legs + route.legs[to..],
+  }
+}
 
 pub spec fn reversed(route: Piece, from: Int, to: Int, travel_in: Span, travel_out: Span) -> Piece {
   require 1 <= from < to < route.stops.size
