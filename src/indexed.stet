@@ -5,7 +5,7 @@
 part indexed/changes, indexed/within, indexed/between, indexed/proofs
 
 import ./definitions/changes { exchanged, moved, replaced, reversed, swapped, with_tail }
-import ./definitions/piece { whole }
+import ./definitions/piece { Piece, whole }
 import ./definitions/shifted { shift_fits, shifted }
 import ./lemmas { any_part_fits, middle_is_replaced, summaries_join, swap_splits }
 import ./route { Route, stops_and_legs_decide_the_rest }

@@ -35,14 +35,7 @@ pub fn IndexedRoute.replace(edit self, from: Int, to: Int, stops: [Stop], legs: 
   claim if succeeds { whole(@route) == changed } else { self == old self }
 
   @route.replace(from, to, stops, legs)
-
-  proof {
-    earlier_blocks_stay_right(@forwards, :forwards, whole(old @route), whole(@route), from)
-    earlier_blocks_stay_right(@backwards, :backwards, whole(old @route), whole(@route), from)
-  }
-
-  @forwards.update(:forwards, @route.stops, @route.legs, from)
-  @backwards.update(:backwards, @route.stops, @route.legs, from)
+  update_index(edit @forwards, edit @backwards, @route, from, proof_only(whole(old @route)))
 }
 
 // Makes the change that `route.try_shift` describes. If it fails, nothing changes.
@@ -54,12 +47,30 @@ pub fn IndexedRoute.shift(edit self, from: Int, to: Int, offset: Int) fails Over
   claim if succeeds { whole(@route) == changed } else { self == old self }
 
   @route.shift(from, to, offset)
+  update_index(edit @forwards, edit @backwards, @route, from, proof_only(whole(old @route)))
+}
 
-  proof if from > 0 {
-    earlier_blocks_stay_right(@forwards, :forwards, whole(old @route), whole(@route), from)
-    earlier_blocks_stay_right(@backwards, :backwards, whole(old @route), whole(@route), from)
+// Follows a change from `before` that left the first `kept` stops, and the legs between them, as
+// they were. It takes the fields, since an IndexedRoute can't be passed on while its index is
+// stale.
+inline fn update_index(
+  edit forwards: Stretches,
+  edit backwards: Stretches,
+  route: Route,
+  kept: Int,
+  before: ProofOnly<Piece>,
+) {
+  require 0 <= kept <= min(route.stops.size, min(forwards.size(), backwards.size()))
+  proved require forwards.is_right(:forwards, before.stops, before.legs, before.stops.size)
+  proved require backwards.is_right(:backwards, before.stops, before.legs, before.stops.size)
+  proved require kept == 0
+    or (kept <= before.stops.size and before.part(0, kept) == whole(route).part(0, kept))
+
+  proof if kept > 0 {
+    earlier_blocks_stay_right(forwards, :forwards, before, whole(route), kept)
+    earlier_blocks_stay_right(backwards, :backwards, before, whole(route), kept)
   }
 
-  @forwards.update(:forwards, @route.stops, @route.legs, from)
-  @backwards.update(:backwards, @route.stops, @route.legs, from)
+  forwards.update(:forwards, route.stops, route.legs, kept)
+  backwards.update(:backwards, route.stops, route.legs, kept)
 }
