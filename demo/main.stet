@@ -81,8 +81,12 @@ fn clock(minutes: Int) -> Text { "{(minutes / 60).zero_pad(2)}:{(minutes % 60).z
 
 fn main() {
   yard = Place { name: "the yard", east: 10, north: 10 }
-  shift = Stop(0, opens: time(7), closes: time(17))
-  var day = Day { places: [yard, yard], round: IndexedRoute(Route([shift, shift], [0])) }
+  working_day = Stop(0, opens: time(7), closes: time(17))
+  var day = Day {
+    places: [yard, yard],
+    round: IndexedRoute(Route([working_day, working_day], [0])),
+  }
+
   var mate = copy day
 
   day.book(Place { name: "the bakery", east: 25, north: 5 }, Stop(45, time(8), time(9, 30)))

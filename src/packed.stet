@@ -140,7 +140,7 @@ simd fn follow_first(edit summaries: [Packed], first: Packed) -> Bool {
   spec before = old summaries
 
   claim if result {
-    every i, packed in summaries { packed.is_shifted(before[i], before[0], first) }
+    every i, packed in summaries { packed.has_followed(before[i], before[0], first) }
   }
 
   // A span that ends up below 0 or above `highest` has its top bit set, so one test finds both.
@@ -149,7 +149,7 @@ simd fn follow_first(edit summaries: [Packed], first: Packed) -> Bool {
 
   for at, edit packed in summaries {
     invariant if are_small(seen) {
-      every i in 0..at { summaries[i].is_shifted(before[i], before[0], first) }
+      every i in 0..at { summaries[i].has_followed(before[i], before[0], first) }
     }
 
     spec seen_before = seen
@@ -188,7 +188,7 @@ pub inline fn join_through(
       .then(travel_out, after.unpack(:endings).exact())
   }
 
-  if not is_moderate(travel_in, run, travel_out) { return none }
+  if not is_small_enough(travel_in, run, travel_out) { return none }
 
   // Each of the three has a range of times at which it would have the run start.
   arrives_from = before.earliest + travel_in
@@ -213,8 +213,9 @@ pub inline fn join_through(
   )
 }
 
-// A window may have no limit on either side, since the joins only compare with that end of it.
-inline fn is_moderate(travel_in: Span, run: Run, travel_out: Span) -> Bool {
+// Whether `join_through` can take these without overflow. A window may have no limit on either
+// side, since the joins only compare with that end of it.
+inline fn is_small_enough(travel_in: Span, run: Run, travel_out: Span) -> Bool {
   // A caller usually tries one run in many places, and its loop only has to work this out once.
   fits = (max(run.duration, max(run.lateness, run.earliest_start)) <= highest)
     & (run.latest_start >= lowest)
@@ -246,7 +247,7 @@ pub spec fn can_pack(side: Side, summary: Summary) -> Bool {
 }
 
 // Whether it's valid, and its spans differ from `former`'s just as `to`'s differ from `from`'s.
-spec fn Packed.is_shifted(self, former: Packed, from: Packed, to: Packed) -> Bool {
+spec fn Packed.has_followed(self, former: Packed, from: Packed, to: Packed) -> Bool {
   @is_valid()
     and @earliest == former.earliest
     and @spans[0] - former.spans[0] == to.spans[0] - from.spans[0]

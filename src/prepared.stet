@@ -64,7 +64,7 @@ pub inline fn Prepared.update(
   added: Size,
 ) {
   require stops.size == legs.size + 1, 1 <= kept <= stops.size - added <= @size()
-  proved require @is_tidy(side), @is_linked(side, stops, legs, kept)
+  proved require @packs_all_it_can(side), @is_linked(side, stops, legs, kept)
   proved require @has_linked_tail(side, stops, legs, kept + added)
   proved require summary_of(stops, legs).fits()
   claim @size() == stops.size, @is_complete(side, stops, legs)
@@ -91,7 +91,7 @@ pub inline fn Prepared.update(
 // Adds the summaries that are missing.
 fn Prepared.complete(edit self, side: Side, stops: [Stop], legs: [Span]) fails Overflow {
   require stops.size == legs.size + 1, @size() <= stops.size
-  proved require @is_tidy(side), @is_linked(side, stops, legs, @size())
+  proved require @packs_all_it_can(side), @is_linked(side, stops, legs, @size())
   claim fails == not summary_of(stops, legs).fits()
   claim if succeeds { @size() == stops.size }
   claim if succeeds { @is_complete(side, stops, legs) }
@@ -106,7 +106,7 @@ fn Prepared.complete(edit self, side: Side, stops: [Stop], legs: [Span]) fails O
 inline fn Prepared.complete_side(edit self, side: Side, stops: [Stop], legs: [Span])
     fails Overflow {
   require stops.size == legs.size + 1, @size() <= stops.size
-  proved require @is_tidy(side), @is_linked(side, stops, legs, @size())
+  proved require @packs_all_it_can(side), @is_linked(side, stops, legs, @size())
   claim fails == not summary_of(stops, legs).fits()
   claim if succeeds { @size() == stops.size }
   claim if succeeds { @is_complete(side, stops, legs) }
@@ -115,7 +115,7 @@ inline fn Prepared.complete_side(edit self, side: Side, stops: [Stop], legs: [Sp
   while @size() < stops.size {
     decreases stops.size - @size()
     invariant 1 <= @size() <= stops.size
-    invariant @is_tidy(side) and @is_linked(side, stops, legs, @size())
+    invariant @packs_all_it_can(side) and @is_linked(side, stops, legs, @size())
 
     proof {
       linked_summaries_are_right(self, side, stops, legs, @size() - 1)
@@ -136,10 +136,10 @@ inline fn Prepared.complete_side(edit self, side: Side, stops: [Stop], legs: [Sp
 }
 
 inline fn Prepared.push(edit self, side: Side, run: Run) {
-  proved require @is_tidy(side)
+  proved require @packs_all_it_can(side)
   spec before = old self
 
-  claim @is_tidy(side) and @size() == before.size() + 1
+  claim @packs_all_it_can(side) and @size() == before.size() + 1
   claim every number in 0..before.size() { @exact(side, number) == before.exact(side, number) }
   claim @exact(side, before.size()) == run.exact()
 
@@ -169,10 +169,10 @@ inline fn Prepared.extend_packed(
   fresh: Int,
 ) {
   require stops.size == legs.size + 1, @wide.size < kept <= @size(), kept <= wanted <= stops.size
-  proved require @is_tidy(side), @is_linked(side, stops, legs, kept), fresh >= 0
+  proved require @packs_all_it_can(side), @is_linked(side, stops, legs, kept), fresh >= 0
   proved require kept + fresh >= wanted
     or (@size() == stops.size and @has_linked_tail(side, stops, legs, kept + fresh))
-  claim @size() >= kept and @is_tidy(side) and @is_linked(side, stops, legs, @size())
+  claim @size() >= kept and @packs_all_it_can(side) and @is_linked(side, stops, legs, @size())
 
   start = kept - @wide.size
   count = wanted - kept
@@ -228,8 +228,9 @@ pub spec fn Prepared.exact(self, side: Side, number: Int) -> Summary {
   if number < @wide.size { @wide[number].exact() } else { @packed[number - @wide.size].exact(side) }
 }
 
-// Whether the summaries are divided between `wide` and `packed` in the one way that's allowed.
-pub spec fn Prepared.is_tidy(self, side: Side) -> Bool {
+// Whether `wide` ends with a summary that can't be packed, or is empty, and all of `packed` is
+// valid. That leaves just one way to divide the summaries.
+pub spec fn Prepared.packs_all_it_can(self, side: Side) -> Bool {
   (@wide.size == 0 or not can_pack(side, @wide[@wide.size - 1].exact()))
     and every packed in @packed { packed.is_valid() }
 }
@@ -254,14 +255,17 @@ pub spec fn Prepared.has_linked_tail(
   legs: [Span],
   from: Int,
 ) -> Bool {
-  shift = @size() - stops.size
-  stops.size == legs.size + 1 and from >= max(-shift, 0) and every number in from + 1..stops.size {
-    @exact(side, number + shift) == side.next(@exact(side, number + shift - 1), stops, legs, number)
-  }
+  surplus = @size() - stops.size
+  stops.size == legs.size + 1
+    and from >= max(-surplus, 0)
+    and every number in from + 1..stops.size {
+      @exact(side, number + surplus)
+        == side.next(@exact(side, number + surplus - 1), stops, legs, number)
+    }
 }
 
 pub spec fn Prepared.is_complete(self, side: Side, stops: [Stop], legs: [Span]) -> Bool {
-  @size() == stops.size and @is_tidy(side) and @is_linked(side, stops, legs, stops.size)
+  @size() == stops.size and @packs_all_it_can(side) and @is_linked(side, stops, legs, stops.size)
 }
 
 proof fn linked_summaries_are_right(

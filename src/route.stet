@@ -232,7 +232,7 @@ pub fn Route.try_shift(self, from: Int, to: Int, offset: Int) -> Run fails Overf
   claim if succeeds { result.exact() == changed.summary() }
   claim never allocates
 
-  var run = Run(shift_stop(@stops[from], offset))
+  var run = Run(shift_or_fail(@stops[from], offset))
   if from > 0 {
     proof any_part_fits(changed, 0, from + 1)
     run = @beginning(from).join(@legs[from - 1], run)
@@ -243,7 +243,7 @@ pub fn Route.try_shift(self, from: Int, to: Int, offset: Int) -> Run fails Overf
     invariant every done in from..at { can_shift(@stops[done], offset) }
 
     proof any_part_fits(changed, 0, at + 1)
-    run = run.join(@legs[at - 1], Run(shift_stop(@stops[at], offset)))
+    run = run.join(@legs[at - 1], Run(shift_or_fail(@stops[at], offset)))
   }
 
   if to == @stops.size { return run }
@@ -270,17 +270,18 @@ pub fn Route.shift(edit self, from: Int, to: Int, offset: Int) fails Overflow {
       stop == if i < at { changed.stops[i] } else { @stops[i] }
     }
 
-    stops[at] = shift_stop(@stops[at], offset)
+    stops[at] = shift_or_fail(@stops[at], offset)
   }
 
   self = Route(stops, copy @legs)
 }
 
-inline fn shift_stop(stop: Stop, offset: Int) -> Stop fails Overflow {
+// `shifted_stop` says what this has to give. The two share no code, so one slip can't change both.
+inline fn shift_or_fail(stop: Stop, offset: Int) -> Stop fails Overflow {
   claim succeeds == can_shift(stop, offset)
   claim if succeeds { result == shifted_stop(stop, offset) }
 
-  stop.shifted(offset) else fail Overflow {}
+  stop.checked_shift(offset) else fail Overflow {}
 }
 
 pub proof fn stops_and_legs_decide_the_rest(a: Route, b: Route) {

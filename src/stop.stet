@@ -32,16 +32,17 @@ pub fn Stop.new(duration: Int, opens: Int = Int.min_value(), closes: Int = Int.m
   Stop { duration, opens, closes }
 }
 
-// The same visit with its window `offset` later. A side that has no limit still has none.
-internal fn Stop.shifted(self, offset: Int) -> Stop? {
-  opens = try shifted_limit(@opens, offset, Int.min_value())
-  closes = try shifted_limit(@closes, offset, Int.max_value())
+// The same visit with its window `offset` later. A side that has no limit still has none. It's
+// none if a Stop can't hold that window.
+internal fn Stop.checked_shift(self, offset: Int) -> Stop? {
+  opens = try checked_shift_of_limit(@opens, offset, Int.min_value())
+  closes = try checked_shift_of_limit(@closes, offset, Int.max_value())
   Stop { duration: @duration, opens, closes }
 }
 
 // It's none if the limit would leave Int's range. It can't land on `no_limit` either, since it
 // would then stay there when it's shifted back.
-inline fn shifted_limit(limit: Int, offset: Int, no_limit: Int) -> Int? {
+inline fn checked_shift_of_limit(limit: Int, offset: Int, no_limit: Int) -> Int? {
   if limit == no_limit { return limit }
   shifted = try limit.checked_add(offset)
   if shifted == no_limit { none } else { shifted }

@@ -25,8 +25,8 @@ pub fn ModelRun.join(self, travel: Span, next: ModelRun) -> ModelRun fails Overf
   }
 }
 
-fn overshoot(time: Int, shift: Int, limit: Int) -> Span fails Overflow {
-  Int.of(max(i128(time) + shift - limit, 0)) else fail Overflow {}
+fn overshoot(time: Int, lead: Int, limit: Int) -> Span fails Overflow {
+  Int.of(max(i128(time) + lead - limit, 0)) else fail Overflow {}
 }
 
 fn add(a: Span, b: Span) -> Span fails Overflow { a.checked_add(b) else fail Overflow {} }
