@@ -91,8 +91,8 @@ pub inline fn Packed.extend(
 
     spec last = if done == 0 { self } else { next[done - 1] }
 
-    invariant busy == last.spans[0] and waiting == last.spans[1] and lateness == last.spans[2]
-    invariant earliest == last.earliest and latest == last.earliest + last.spans[3]
+    invariant busy == last.busy() and waiting == last.waiting() and lateness == last.lateness()
+    invariant earliest == last.earliest and latest == last.earliest + last.slack()
     invariant @is_extended_by(side, stops, legs, next[..done])
     invariant every i in done..next.size { next[i] == (old next)[i] }
 
@@ -114,8 +114,11 @@ pub inline fn Packed.extend(
     busy += leg + stop.duration
     waiting += added_waiting
     lateness += added_lateness
-    earliest = max(lowered, stop.opens) + lead(side, stop.duration, 0)
-    latest = min(raised, stop.closes) + lead(side, stop.duration, 0)
+
+    // A beginning is joined when its last visit ends, and an ending when its first visit begins.
+    to_join = if side is :beginnings { stop.duration } else { 0 }
+    earliest = max(lowered, stop.opens) + to_join
+    latest = min(raised, stop.closes) + to_join
     packed = pack_parts(busy, waiting, lateness, latest - earliest, earliest) else return done
     prove packed.extends(last, side, stops, legs, done)
 
@@ -228,14 +231,16 @@ inline fn is_small_enough(travel_in: Span, run: Run, travel_out: Span) -> Bool {
 // Only `follow_first` leaves summaries that aren't, and it says when it has.
 pub spec fn Packed.is_valid(self) -> Bool { are_small(@spans) }
 
+// This goes by position, since `follow_first` also asks it of the bits that it has seen in each
+// lane.
 spec fn are_small(spans: [u32; 4]) -> Bool {
   spans[0] <= highest and spans[1] <= highest and spans[2] <= highest and spans[3] <= highest
 }
 
 pub spec fn Packed.exact(self, side: Side) -> Summary {
-  (duration, lateness) = (@spans[0] + @spans[1], @spans[2])
+  (duration, lateness) = (@busy() + @waiting(), @lateness())
   earliest = if side is :beginnings { @earliest - (duration - lateness) } else { @earliest }
-  Summary { duration, waiting: @spans[1], lateness, earliest, latest: earliest + @spans[3] }
+  Summary { duration, waiting: @waiting(), lateness, earliest, latest: earliest + @slack() }
 }
 
 // Whether a valid Packed can hold it.
@@ -250,10 +255,10 @@ pub spec fn can_pack(side: Side, summary: Summary) -> Bool {
 spec fn Packed.has_followed(self, former: Packed, from: Packed, to: Packed) -> Bool {
   @is_valid()
     and @earliest == former.earliest
-    and @spans[0] - former.spans[0] == to.spans[0] - from.spans[0]
-    and @spans[1] - former.spans[1] == to.spans[1] - from.spans[1]
-    and @spans[2] - former.spans[2] == to.spans[2] - from.spans[2]
-    and @spans[3] - former.spans[3] == to.spans[3] - from.spans[3]
+    and @busy() - former.busy() == to.busy() - from.busy()
+    and @waiting() - former.waiting() == to.waiting() - from.waiting()
+    and @lateness() - former.lateness() == to.lateness() - from.lateness()
+    and @slack() - former.slack() == to.slack() - from.slack()
 }
 
 // Whether it's valid, and is `before` with the stop that's `number` in from this side.

@@ -192,6 +192,9 @@ inline fn Prepared.extend_packed(
   @packed.truncate(start + done)
 }
 
+// These two differ only in their side, for speed. `Packed.extend` is inline, so each gets a copy of
+// its loop with no tests of the side in it, which `update` and `complete` then share. One loop for
+// both sides is slightly slower in bench/search.stet.
 fn extend_beginning(
   last: Packed,
   stops: [Stop],
