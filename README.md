@@ -1,8 +1,28 @@
 # time_windows
 
-A Stet package for planners of rounds and appointments. It summarizes a sequence of stops, each with a duration and a window in which it may begin, as a `Run` of five whole numbers. Two runs join in constant time, so you can judge a rearrangement without replaying its stops.
+This is a Stet package for programs that plan rounds and appointments. You give it the stops of a round, each with a duration and a window of time in which it may begin, and the travel times between them. It tells you how long the round takes, how much of that is waiting, how late it has to be, and the earliest and latest of the best times to leave.
 
-Add it to your program with `stet add PATH/TO/THIS/FOLDER local/time_windows`.
+A planner tries thousands of changes to a round, and has to judge each one quickly. This package gives those five answers for a change without going through the whole round again. It doesn't search for a good round itself, and it knows nothing about places or maps.
+
+This page uses a few words in a fixed way:
+
+- A **route** is a list of stops in the order that they're visited. A **round** is the same thing, and the package calls it a `Route`.
+- A **leg** is the travel time from one stop to the next.
+- A **run**, or **summary**, holds the five answers for some stops, as whole numbers. It's **feasible** if some start meets every window.
+- A **stretch** is one or more consecutive stops of a route, written `stops[from..to]`. That includes `from` and leaves out `to`, and positions count from 0.
+- A **trial** is a call whose name begins with `try_`. It gives the summary that a route would have after a change, and changes nothing. The call of the same name without `try_` makes the change.
+
+## Getting started
+
+You need `stet` on your PATH. Make a program outside this folder, and add the package to it, putting this folder's path in the last line.
+
+```sh
+stet new planner tool empty
+cd planner
+stet add PATH/TO/THIS/FOLDER local/time_windows
+```
+
+Replace the program's src/main.stet with this example, which tries a visit to a school, and books it if it fits.
 
 ```stet
 import local/time_windows { Route, Run, Stop }
@@ -24,11 +44,20 @@ fn main() {
 }
 ```
 
-demo/main.stet is a small planner to start from, which books each of a plumber's calls where it fits best, and then improves two rounds by rearranging them.
+Now `stet run` prints the two lines below. The bakery and then the school take 150 minutes, of which 15 are waiting, and it's best to reach the bakery no later than minute 570, which is 09:30. The whole route, from the depot and back, takes 195 minutes.
+
+```text
+150 15 570
+195
+```
+
+The other examples on this page run in the same way, and their comments show what they print.
+
+The demo is a small planner to start from. It books each of a plumber's calls where it fits best, and then improves two routes by rearranging them. To see it, run `stet run demo/main.stet` in this folder.
 
 ## Runs
 
-A run starts on arrival at its first stop, and ends when its last stop is done. An early arrival waits. A late one is taken to begin as the window closes, and the time that's won back counts as lateness, once. Later stops go on from that earlier time, so where there's lateness, the duration, waiting and finish can differ from a real clock's.
+A run starts on arrival at its first stop, and ends when its last stop is done. Two runs join into one in constant time. An early arrival waits. A late one is taken to begin as the window closes, and the time that's won back counts as lateness, once. Later stops go on from that earlier time, so where there's lateness, the duration, waiting and finish can differ from a real clock's.
 
 | Field | Meaning |
 |-|-|
@@ -77,7 +106,7 @@ The rule goes by the numbers alone: there's no earliest start if `earliest_start
 
 ## Routes
 
-`Route(stops, legs)` prepares the run of every beginning and ending. Stops are added and removed between its first and last. If you have no depot, put a `Stop(0)` at each end, with no travel to or from it.
+`Route(stops, legs)` prepares the run of every beginning and ending of a route, which is what makes its trials quick. Stops are added and removed between its first and last. If you have no depot, put a `Stop(0)` at each end, with no travel to or from it.
 
 | Call | What it gives |
 |-|-|
@@ -89,7 +118,7 @@ The rule goes by the numbers alone: there's no earliest start if `earliest_start
 
 ## Shifting windows
 
-A stretch is one or more consecutive stops, `stops[from..to]`. A shift moves the windows of any stretch, which may have the route's first and last stops. Every leg stays, so it takes no travel times.
+A shift moves the windows of any stretch, which may have the route's first and last stops. Every leg stays, so it takes no travel times.
 
 ```stet
 import local/time_windows { Route, Stop }
@@ -103,7 +132,7 @@ fn main() {
   if today.try_shift(3, 4, 70).is_feasible() { today.shift(3, 4, 70) }
   Console.print("{today.stops[3].opens} {today.summary().duration}")  // 120 139
 
-  // The same round is wanted again on the next day, which is 1,440 minutes later.
+  // The same route is wanted again on the next day, which is 1,440 minutes later.
   var tomorrow = copy today
   tomorrow.shift(0, tomorrow.stops.size, 1440)
   Console.print("{today.summary().latest_start} {tomorrow.summary().latest_start}")  // 30 1470
@@ -119,7 +148,7 @@ A side of a window that has no limit still has none after a shift, so `Stop(0)` 
 
 ## Rearranging stretches
 
-To read or rearrange stretches, prepare them first with `IndexedRoute(route)`.
+To read or rearrange stretches, prepare them first with `IndexedRoute(route)`. That adds an index of them, and a route that has none is called plain.
 
 ```stet
 import local/time_windows { IndexedRoute, Route, Stop }
@@ -134,7 +163,7 @@ fn main() {
   if one.try_move(3, 4, 2, [15, 16, 17]).is_feasible() { one.move(3, 4, 2, [15, 16, 17]) }
   Console.print("{one.route.summary().duration}")  // 124
 
-  // Give b to an empty round. It takes 13 from c to e, and 20 each way between the depot and b.
+  // Give b to an empty route. It takes 13 from c to e, and 20 each way between the depot and b.
   var two = IndexedRoute(Route([depot, depot], [0]))
   if one.size() < 5 or two.size() < 2 { return }  // This is only needed under `must not panic`.
   (shorter, longer) = one.try_exchange(3, 4, [13], two, 1, 1, [20, 20])
@@ -179,12 +208,12 @@ A route is fastest and smallest, at 72 bytes a stop, when its times and totals f
 
 Indexing a route, and any change to an indexed one, take time in proportion to the routes' sizes. Reading a stretch and trying a rearrangement take at most logarithmic time. The index takes another 112 bytes a stop, and a plain Route doesn't have one.
 
-These were measured on one x86-64 machine. The searches include the planner's own work.
+These were measured on one x86-64 machine. The searches include the planner's own work. To time one yourself, run `stet build bench/search.stet -o tmp/search` and then `tmp/search`.
 
 | Benchmark | Load | Time |
 |-|-|-|
-| bench/search.stet | A million steps on rounds of 40 stops, each with 150 trials and two changes | 1.4 s |
-| bench/search.stet | 10,000 steps on a round of 10,000 stops, each with 150 trials and one change | 0.09 s |
+| bench/search.stet | A million steps on routes of 40 stops, each with 150 trials and two changes | 1.4 s |
+| bench/search.stet | 10,000 steps on a route of 10,000 stops, each with 150 trials and one change | 0.09 s |
 | bench/search.stet `milliseconds` | The same two, with times that need 64 bits | 2.3 s and 0.5 s |
 | bench/main.stet | Trying an insertion and reading its whole summary, on a hundred stops or a million | 4.4 ns |
 | bench/stretches.stet | Reading a random stretch, on 1,000, 10,000 or a million stops | 80 ns, 130 ns or 1 µs |
@@ -202,49 +231,52 @@ These were measured on one x86-64 machine. The searches include the planner's ow
 
 ## What's proved
 
-These hold for all inputs. proved.stet has the laws. A summary is *true* if it agrees with visiting its stops one by one, with a late stop's time won back as under Runs. A call whose answer is too large gives `Overflow` in place of it.
+Stet proves these laws for all inputs, which `stet prove` checks in this folder. proved.stet has them under the same numbers. A summary is *true* if it agrees with visiting its stops one by one, with a late stop's time won back as under Runs. A call whose answer is too large gives `Overflow` in place of it.
 
 **Runs**
 
-- A run is the true summary of its stops, however it was joined.
-- Three runs join to the same summary in either grouping. If one grouping overflows, so does the other.
-- A run is called feasible exactly when some start meets every window. If it's feasible, the starts that do are just those up to `latest_start`.
-- Any start in the recommended range achieves the reported duration, waiting and lateness. No start improves on any of them, and one outside the range is worse in at least one.
-- The reported lateness can't be beaten, even by choosing the time of every visit.
-- `starting_at` gives what visiting the stops from that start would.
-- If a run's duration, its lateness and its windows' limits are within 10^18 of zero, it says that it has no earliest start exactly when none of its stops has an opening time, and no latest exactly when none has a closing time.
-- Within those sizes, an earliest or latest start that a run says it has is within 2 × 10^18 of zero. Leaving then achieves the reported duration, waiting and lateness, in an outcome that fits. If it has neither, so does leaving at any time within 10^18 of zero.
+1. A run is the true summary of its stops, however it was joined.
+2. Three runs join to the same summary in either grouping. If one grouping overflows, so does the other.
+3. A run is called feasible exactly when some start meets every window. If it's feasible, the starts that do are just those up to `latest_start`.
+4. Any start in the recommended range achieves the reported duration, waiting and lateness. No start improves on any of them, and one outside the range is worse in at least one.
+5. The reported lateness can't be beaten, even by choosing the time of every visit.
+6. `starting_at` gives what visiting the stops from that start would.
+7. If a run's duration, its lateness and its windows' limits are within 10^18 of zero, it says that it has no earliest start exactly when none of its stops has an opening time, and no latest exactly when none has a closing time.
+8. Within those sizes, an earliest or latest start that a run says it has is within 2 × 10^18 of zero. Leaving then achieves the reported duration, waiting and lateness, in an outcome that fits. If it has neither, so does leaving at any time within 10^18 of zero.
 
 **Routes, indexed or not**
 
-- A route's summary, beginnings, endings and stretches, forwards or backwards, are true summaries, whatever changes came before. So the rules for runs hold of them.
-- Every trial gives the true summary of each route that it would change. Making the change gives just that summary, and fails just when the trial does.
-- A change leaves just the stops and legs that were asked for. One that fails changes nothing, in either route if there are two.
-- A rearrangement never loses, repeats or alters a stop.
-- A shift moves each window in its stretch by just its offset, apart from a side that has no limit. It never changes the order of the stops, a duration, a leg or any other window. A shift of 0 changes nothing.
-- After a shift, shifting the same stretch back by as much never fails, and leaves a route that's equal to the one before.
-- Two routes are equal exactly when their stops and legs are.
+9. A route's summary, beginnings, endings and stretches, forwards or backwards, are true summaries, whatever changes came before. So the laws for runs hold of them.
+10. Every trial gives the true summary of each route that it would change.
+11. A change leaves just the stops and legs that were asked for. One that fails changes nothing, in either route if there are two.
+12. Making a change gives just the summary that its trial did, and fails just when the trial does.
+13. A rearrangement never loses, repeats or alters a stop.
+14. A shift moves each window in its stretch by just its offset, apart from a side that has no limit. It never changes the order of the stops, a duration, a leg or any other window. A shift of 0 changes nothing.
+15. After a shift, shifting the same stretch back by as much never fails, and leaves a route that's equal to the one before.
+16. Two routes are equal exactly when their stops and legs are.
 
-**Failures**
+**Failures and memory**
 
-- A call fails with `Overflow` exactly when its answer doesn't fit in an Int, or a shift takes a window's limit too far, as under Failures above. Indexing a route and reading a stretch forwards never fail.
-- Every call ends without a panic, unless the caller makes one of the mistakes above or memory runs out.
-- Joins, trials and readings of stretches don't allocate. Stet checks that in this package's own build, and not in yours or in JavaScript.
+17. A call fails with `Overflow` exactly when its answer doesn't fit in an Int, or a shift takes a window's limit too far, as under Failures above. Indexing a route and reading a stretch forwards never fail.
+18. Every call ends without a panic, unless the caller makes one of the mistakes above or memory runs out.
+19. Joins, trials and readings of stretches don't allocate. Stet checks that in this package's own build, and not in yours or in JavaScript.
 
 The proofs are about the travel times that you give. A stretch that's read backwards or reversed keeps its legs, so its summary isn't the real one if travel takes longer one way.
 
-The proofs rely on the claims of Stet's standard library, and on a few definitions. src/replay.stet says what visiting stops means. What each change should do is in src/piece.stet, src/rearranged.stet and src/shifted.stet, and in `stops_with` and `legs_with` in src/route.stet. `is_moderate` in src/limits.stet gives the sizes within which a run's limits are exact.
+The proofs rely on the claims of Stet's standard library, and on the definitions in src/definitions/. Those say what visiting stops means, what each change should do, and within what sizes a run's limits are exact.
 
-These are only tested:
+## What's only tested
 
-- That those definitions mean what they should. tests/runs.tests compares summaries with a model that tries every start, a tick at a time. tests/within.tests and tests/between.tests compare rearrangements with a model that cuts routes into pieces, and tests/shifts.tests compares shifts with one that works in wider numbers.
-- That a caller's mistake panics, in tests/mistakes.tests.
-- That a side of a window that's left out is that end of Int's range.
-- What a run says of its limits beyond 10^18, in tests/limits.tests.
-- That a program with `must not panic` and `must terminate` can use the package, in test/strict_importer.sh. test/readme_examples.sh proves this page's examples in such a program, and checks what they print.
-- That a Map or a Set finds a route by an equal one.
-- That trying a shift takes time in proportion to its stretch, that a Route's other trials, a join and reading a route's summaries take constant time, that reading a stretch and trying a rearrangement take logarithmic time, and that preparing, indexing or changing a route takes linear time. src/stretches.tests counts the joins in every stretch of a route of 512 stops. The scripts in test/ run routes of a million stops, including some whose times cross the limits of 32 bits.
-- That an ordinary route is kept in 32 bits, in src/route.tests, and that the fast code for those takes ordinary stops and trials, in src/packed.tests. The answers are proved whichever code gives them.
-- The demo.
+These have no proof. To run their tests, use `stet test --scripts` in this folder.
 
-The tests also compare routes with the model in tests/route_model.tests, near the limits of 32 and 64 bits. Times and memory are only measured, and so is the saving when a window absorbs a change.
+- **The definitions mean what they should.** Summaries are compared with a model that tries every start, a tick at a time. Every kind of change is compared with a slow model, including near the limits of 32 and 64 bits.
+- **A caller's mistake panics,** and doesn't give an answer.
+- **A side of a window that's left out has no limit,** since it's that end of Int's range.
+- **Beyond 10^18, a run's limits follow the rule** under Choosing a time to leave.
+- **A Map or a Set finds a route by an equal one.**
+- **A program with `must not panic` and `must terminate` can use the package.** This page's examples are proved in such a program, and print what they say.
+- **The calls take the constant, logarithmic or linear time that's given under Speed.** The tests run routes of a million stops, including some whose times cross the limits of 32 bits. They also count the joins in every stretch of a route of 512 stops.
+- **An ordinary route is kept in 32 bits, and takes the fast code.** The answers are proved whichever code gives them.
+- **The demo prints the right plans.**
+
+The timings and the sizes in bytes are only measured, and so is the saving when a window absorbs a change.
