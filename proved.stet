@@ -607,7 +607,7 @@ pub fn indexing_and_reading_return(route: Route, from: Int, to: Int) {
   claim terminates
 
   round = IndexedRoute(route)
-  _ = round.stretch(from, to)
+  _ = (round.size(), round.stretch(from, to))
   _ = round.stretch_backwards(from, to) catch _ {}
 }
 
