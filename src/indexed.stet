@@ -45,7 +45,6 @@ pub fn IndexedRoute.stretch(self, from: Int, to: Int) -> Run {
   claim result.exact() == whole(@route).part(from, to).summary()
   claim never allocates
 
-  prove @route.summary().exact() == whole(@route).summary()
   proof any_part_fits(whole(@route), from, to)
   @forwards.run(:forwards, @route.stops, @route.legs, from, to - 1) catch _ {
     // This is never reached, since the whole route fits. As in Prepared.update, an importer's

@@ -85,8 +85,10 @@ pub inline fn Packed.extend(
   var busy = @busy(), waiting = @waiting(), lateness = @lateness()
   var earliest = Int(@earliest), latest = Int(@earliest) + @slack()
   for done in 0..next.size {
-    // These bounds are why none of the sums below can overflow.
+    // These bounds on the totals are why none of their sums below can overflow.
     invariant 0 <= busy < 1 << 32 and 0 <= waiting < 1 << 32 and 0 <= lateness < 1 << 32
+
+    // Likewise for the times.
     invariant lowest <= earliest <= latest < 1 << 33
 
     spec last = if done == 0 { self } else { next[done - 1] }

@@ -264,14 +264,7 @@ pub fn Route.shift(edit self, from: Int, to: Int, offset: Int) fails Overflow {
 
   // `replace` can't change a first or last stop, so the route is prepared afresh.
   var stops = copy @stops
-  for at in from..to {
-    invariant every done in from..at { can_shift(@stops[done], offset) }
-    invariant every i, stop in stops {
-      stop == if i < at { changed.stops[i] } else { @stops[i] }
-    }
-
-    stops[at] = shift_or_fail(@stops[at], offset)
-  }
+  for at in from..to { stops[at] = shift_or_fail(@stops[at], offset) }
 
   self = Route(stops, copy @legs)
 }
