@@ -383,6 +383,9 @@ pub fn move_is_as_tried(
 
   tried: Run? = round.try_move(from, to, before, seams) catch _ { none }
   round.move(from, to, before, seams) catch _ { return tried is none }
+
+  // This step only makes the proof quicker.
+  prove is_permutation(round.route.stops, old round.route.stops) by { cases before < from }
   tried == round.route.summary()
 }
 
